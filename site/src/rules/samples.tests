@@ -1,0 +1,30 @@
+// Values that the rules' tests share.
+import time { Date, YearMonth }
+import ./batches { Batch, Recall }
+import ./goods { Goods }
+import ./products { Quantity }
+
+pub const today = Date { year: 2027, month: 3, day: 31 }
+
+pub fn days_ago(days: Int) -> Date { today.plus_days(-days) else panic("that's a date") }
+
+// Amoxicillin with nothing wrong with it.
+pub fn sound(packs: Int = 1) -> Goods {
+  Goods {
+    batch: Batch { product: :amoxicillin, serial: 2417 },
+    expiry: YearMonth { year: 2028, month: 6 },
+    quantity: Quantity { loose: packs },
+    seal: :intact,
+    history: :room,
+  }
+}
+
+pub fn recall_of(batch: Batch) -> Recall {
+  Recall {
+    notice: "N-1",
+    product: batch.product,
+    first: batch.serial,
+    last: batch.serial,
+    reason: "",
+  }
+}
