@@ -1,7 +1,7 @@
 // Values that the rules' tests share.
 import time { Date, YearMonth }
 import ./batches { Batch, Recall }
-import ./goods { Goods }
+import ./goods { Delivery, Goods, Line }
 import ./products { Quantity }
 
 pub const today = Date { year: 2027, month: 3, day: 31 }
@@ -27,4 +27,21 @@ pub fn recall_of(batch: Batch) -> Recall {
     last: batch.serial,
     reason: "",
   }
+}
+
+// A delivery of the batch that `sound` has. Its invoice is numbered by its age.
+pub fn delivered(age: Int, packs: Int, paid: u32 = 400) -> Delivery {
+  Delivery {
+    invoice: age,
+    date: days_ago(age),
+    batch: sound().batch,
+    expiry: sound().expiry,
+    quantity: Quantity { loose: packs },
+    list_price: 999,
+    paid,
+  }
+}
+
+pub fn lines_of(crate: [Goods]) -> List<Line> {
+  List.filled_by(crate.size, id => Line { id, goods: crate[id] })
 }
