@@ -1,0 +1,101 @@
+// Divides a return's packs into boxes. A box is called a carton here, since Stet has its own Box.
+import time { Date }
+import ./batches { Recall }
+import ./goods { Delivery }
+import ./policy
+import ./portions { Bin, Portion }
+import ./promises { is_justified }
+
+// A cold box has to leave room for its ice packs.
+pub fn capacity(bin: Bin) -> Size {
+  if bin == :cold { 16 } else { 48 }
+}
+
+// As many of a portion's packs as are in one carton.
+pub data Item { portion: Portion, packs: Size }
+
+pub type Carton { pub readonly bin: Bin, pub readonly items: List<Item>, pub readonly packs: Size }
+  claim @bin != :stays
+  claim every item in @items { item.portion.bin() == @bin }
+  claim @packs == @items.sum(item => item.packs) and @packs <= capacity(@bin)
+
+spec fn packs_boxed(cartons: [Carton], portion: Portion) -> Int {
+  cartons.sum(carton => carton.items.sum(it => if it.portion == portion { it.packs } else { 0 }))
+}
+
+spec fn packs_to_send(portions: [Portion], portion: Portion) -> Int {
+  portions.sum(it => if it == portion and it.bin() != :stays { it.packs } else { 0 })
+}
+
+pub fn pack(portions: [Portion]) -> List<Carton> {
+  claim every it: Portion { packs_boxed(result, it) == packs_to_send(portions, it) }
+  claim every carton in result {
+    every item in carton.items { portions.has(item.portion) }
+  }
+
+  ordered = portions.sorted_by(portion => Int(portion.bin()))
+  var cartons = List<Carton>()
+  for at, portion in ordered {
+    invariant every it: Portion { packs_boxed(cartons, it) == packs_to_send(ordered[..at], it) }
+    invariant every carton in cartons {
+      every item in carton.items { portions.has(item.portion) }
+    }
+
+    if portion.bin() == :stays { continue }
+    var left = portion.packs
+    while left > 0 {
+      invariant every it: Portion {
+        packs_boxed(cartons, it)
+          == packs_to_send(ordered[..at], it) + if it == portion { portion.packs - left } else { 0 }
+      }
+
+      invariant every carton in cartons {
+        every item in carton.items { portions.has(item.portion) }
+      }
+
+      left -= put(edit cartons, portion, left)
+    }
+  }
+
+  cartons
+}
+
+// Puts as many of the packs as fit in the last carton, or in a new one, and returns how many.
+fn put(edit cartons: List<Carton>, portion: Portion, wanted: Size) -> Size {
+  proved require portion.bin() != :stays
+
+  bin = portion.bin()
+  has_room = cartons.last() is some(last) and last.bin == bin and last.packs < capacity(bin)
+  if not has_room { cartons.push(Carton { bin, items: [], packs: 0 }) }
+  edit carton = cartons[cartons.size - 1]
+  packs = min(wanted, capacity(bin) - carton.packs)
+  carton = Carton {
+    bin,
+    items: carton.items + [Item { portion, packs }],
+    packs: carton.packs + packs,
+  }
+
+  packs
+}
+
+// If a carton has anything that will be sold again, nothing in it is recalled, expired, unsealed or
+// badly stored. And recalled packs are in recall cartons, which hold nothing else.
+pub proof fn unfit_packs_are_kept_apart(
+  portions: [Portion],
+  deliveries: [Delivery],
+  recalls: [Recall],
+  today: Date,
+) {
+  require every it in portions { is_justified(it, deliveries, recalls, today) }
+  claim if pack(portions) returns cartons {
+    every carton in cartons {
+      is_resold = carton.bin.is_for_resale()
+        or any it in carton.items { it.portion.grade == :resalable }
+      every item in carton.items {
+        goods = item.portion.line.goods
+        (not is_resold or policy.is_safe_to_sell(goods, recalls, today))
+          and (carton.bin == :recall) == policy.is_recalled(goods, recalls)
+      }
+    }
+  }
+}
