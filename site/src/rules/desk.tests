@@ -1,0 +1,55 @@
+import ./goods { Seal }
+import ./portions { total_credit }
+import ./samples { days_ago, delivered, sound, today }
+
+fn desk_with(packs: Int) -> Desk {
+  var desk = Desk(Ledger([delivered(14, 10)], []))
+  desk.add(sound(packs))
+  desk
+}
+
+fn sign(edit desk: Desk) -> Int { desk.finish(desk.portions(today), "Ada", today) }
+
+test "a finished return counts against the next one" {
+  var desk = desk_with(7)
+  expect sign(edit desk) == 1041
+  desk.add(sound(7))
+  expect total_credit(desk.portions(today)) == 3 * 400
+}
+
+test "a return can't be finished twice, unsigned, or at yesterday's credit" {
+  var desk = desk_with(7)
+  shown = desk.portions(today)
+  expect desk.finish(shown, " ", today) fails Refusal.unsigned
+  expect desk.finish(shown, "Ada", days_ago(-1)) fails Refusal.out_of_date
+  expect desk.finish(shown, "Ada", today) == 1041
+  expect desk.finish(shown, "Ada", today) fails Refusal.out_of_date
+  expect sign(edit desk) fails Refusal.nothing_to_send
+}
+
+test "reopening frees the packs, only once and only on the same day" {
+  var desk = desk_with(7)
+  number = sign(edit desk)
+  expect not desk.reopen(number, days_ago(-1))
+  expect desk.reopen(number, today)
+  expect not desk.reopen(number, today)
+  expect total_credit(desk.portions(today)) == 7 * 400
+  expect sign(edit desk) == number + 1
+}
+
+type Few = Int where 0 <= it <= 6
+type Step = add(Few, Seal) | remove(Few) | finish | reopen(Few)
+
+test "whatever is done, a delivery never pays back more than it cost" (steps: List<Step>) {
+  var desk = desk_with(7)
+  for step in steps {
+    match step {
+      :add(packs, seal) => desk.add(Goods { ..sound(packs), seal })
+      :remove(id) => _ = desk.remove(id)
+      :finish => _ = sign(edit desk) catch :nothing_to_send { 0 }
+      :reopen(offset) => _ = desk.reopen(1041 + offset, today)
+    }
+
+    expect desk.ledger.requests.sum(request => total_credit(request.portions)) <= 10 * 400
+  }
+}

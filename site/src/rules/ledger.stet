@@ -1,0 +1,68 @@
+// A pharmacy's deliveries, and every return that has been made against them.
+import time { Date }
+import ./batches { Recall }
+import ./goods { Delivery, Line }
+import ./matching { Books }
+import ./portions { Portion }
+import ./promises { drawn, is_justified }
+
+const first_number = 1041
+
+// A finished return. Its portions include those that stayed at the pharmacy.
+pub data Request {
+  key number: Int,
+  date: Date,
+  signed_by: Text,
+  lines: List<Line>,
+  portions: List<Portion>,
+}
+
+pub fn Request.label(self) -> Text { "R-{@number}" }
+
+pub type Ledger {
+  pub readonly deliveries: List<Delivery>,
+  pub readonly recalls: List<Recall>,
+  pub readonly requests: List<Request>,
+  next_number: Int,
+}
+  // No delivery is credited for more packs than it contained, counting every return.
+  claim every it in @deliveries { returned(@requests, it) <= it.packs() }
+  claim every request in @requests {
+    every it in request.portions { is_justified(it, @deliveries, @recalls, request.date) }
+  }
+
+spec fn returned(requests: [Request], delivery: Delivery) -> Int {
+  requests.sum(request => drawn(request.portions, delivery))
+}
+
+pub fn Ledger.new(deliveries: [Delivery], recalls: [Recall]) -> Ledger {
+  Ledger { deliveries, recalls, requests: [], next_number: first_number }
+}
+
+pub fn Ledger.books(self, today: Date) -> Books {
+  claim result.deliveries == @deliveries and result.recalls == @recalls and result.today == today
+  claim every it: Delivery { drawn(result.earlier, it) == returned(@requests, it) }
+
+  var earlier = List<Portion>()
+  for request in @requests { earlier.extend(request.portions) }
+
+  Books { deliveries: @deliveries, recalls: @recalls, earlier, today }
+}
+
+pub fn Ledger.request(self, number: Int) -> Request? {
+  @requests.first_where(request => request.number == number)
+}
+
+// Returns the new request's number.
+pub fn Ledger.file(edit self, lines: [Line], signed_by: Str, date: Date) -> Int {
+  portions = @books(date).assess(lines)
+  @requests.push(Request { number: @next_number, date, signed_by, lines, portions })
+  @next_number += 1
+  @next_number - 1
+}
+
+// The number isn't used again, since it may be on a label that has been printed.
+pub fn Ledger.withdraw(edit self, number: Int) {
+  at = @requests.find_where(request => request.number == number) else return
+  _ = @requests.remove(at)
+}
