@@ -1,4 +1,5 @@
 // All that the page saves: the ledger, and the crate that's being entered.
+import json { Json }
 import time { Date }
 import ./goods { Goods, Line }
 import ./ledger { Ledger, Request }
@@ -7,6 +8,7 @@ import ./portions { Portion }
 pub type Refusal = out_of_date | nothing_to_send | unsigned
 
 pub type Desk { pub readonly ledger: Ledger, pub readonly crate: List<Line>, next_id: Int }
+pub Desk is Json
 
 pub fn Desk.new(ledger: Ledger) -> Desk { Desk { ledger, crate: [], next_id: 1 } }
 

@@ -1,4 +1,5 @@
 // A pharmacy's deliveries, and every return that has been made against them.
+import json { Json }
 import time { Date }
 import ./batches { Recall }
 import ./goods { Delivery, Line }
@@ -30,6 +31,8 @@ pub type Ledger {
   claim every request in @requests {
     every it in request.portions { is_justified(it, @deliveries, @recalls, request.date) }
   }
+
+pub Ledger is Json
 
 spec fn returned(requests: [Request], delivery: Delivery) -> Int {
   requests.sum(request => drawn(request.portions, delivery))

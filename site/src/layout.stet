@@ -1,0 +1,20 @@
+import icons { Icon }
+import router
+import ./demo
+
+pub view Layout(children: view()) {
+  live section = router.segments().first() else ""
+
+  <div class="shell">
+    <header>
+      <a class="brand" href="/"><Icon name={icons.pill_bottle}/>"{demo.wholesaler} Returns"</a>
+      <nav>
+        <a href="/deliveries" aria-current={if @section == "deliveries" { "page" }}>
+          <Icon name={icons.truck}/>"Deliveries"
+        </a>
+      </nav>
+      <div class="row muted wide-only"><Icon name={icons.store}/>{demo.pharmacy}</div>
+    </header>
+    <main class="flow">children()</main>
+  </div>
+}

@@ -1,0 +1,25 @@
+// What the page knows, and all the ways in which that changes.
+import locale
+import storage
+import time { Date }
+import ./demo
+
+pub var today = current_date()
+var first_desk = demo.open_desk(current_date())
+
+live saved = storage.slot("desk", @first_desk)
+
+pub live ledger = @saved.value.ledger
+pub live crate = @saved.value.crate
+pub live books = @ledger.books(@today)
+pub live portions = @books.assess(@crate)
+
+fn current_date() -> Date { locale.local_date(Clock.now()) else time.date(Clock.now()) }
+
+// A page that's left open overnight has to see its windows close.
+task follow_the_date {
+  loop {
+    await sleep(1m)
+    @today = current_date()
+  }
+}

@@ -1,0 +1,20 @@
+// How the page writes amounts and dates.
+import time { Date }
+import ./rules/goods { Cents, Delivery }
+
+pub fn money(cents: Cents) -> Text { "${(cents / 100).with_commas()}.{(cents % 100).zero_pad(2)}" }
+
+pub fn packs(count: Int) -> Text { count.with_noun("pack", "packs") }
+
+pub fn invoice(delivery: Delivery) -> Text { "INV-{delivery.invoice}" }
+
+pub fn age(date: Date, today: Date) -> Text {
+  match time.days_between(date, today) {
+    0 => "today"
+    1 => "yesterday"
+    days if days < 0 => "still to come"
+    days => "{days} days ago"
+  }
+}
+
+expect [0, 5, 123_450].map(money) == ["$0.00", "$0.05", "$1,234.50"]
