@@ -1,12 +1,18 @@
 // How the page writes amounts and dates.
 import time { Date }
 import ./rules/goods { Cents, Delivery }
+import ./rules/products { Climate }
 
 pub fn money(cents: Cents) -> Text { "${(cents / 100).with_commas()}.{(cents % 100).zero_pad(2)}" }
 
 pub fn packs(count: Int) -> Text { count.with_noun("pack", "packs") }
 
 pub fn invoice(delivery: Delivery) -> Text { "INV-{delivery.invoice}" }
+
+pub table climate(needed: Climate) -> Str {
+  :room   => "15–25 °C"
+  :fridge => "2–8 °C"
+}
 
 pub fn age(date: Date, today: Date) -> Text {
   match time.days_between(date, today) {

@@ -1,6 +1,6 @@
 // Matches a crate's packs to the deliveries that they could have come from.
 import time { Date }
-import ./batches { Recall }
+import ./batches { Batch, Recall }
 import ./goods { Delivery, Goods, Line }
 import ./policy { Grade }
 import ./portions { Portion, Source, packs_from }
@@ -12,6 +12,12 @@ pub data Books {
   recalls: List<Recall>,
   earlier: List<Portion>,
   today: Date,
+}
+
+// The newest comes first.
+pub fn Books.deliveries_of(self, batch: Batch) -> List<Delivery> {
+  arrived = @deliveries.filter(it => it.batch == batch and it.date <= @today)
+  arrived.sorted_by(it => -it.date.day_number())
 }
 
 // What a delivery has left, after the earlier returns and the portions in `taken`.

@@ -81,3 +81,9 @@ pub fn window_rate(climate: Climate, days: Int) -> Percent? {
     else => none
   }
 }
+
+pub fn window_days(climate: Climate) -> Int {
+  claim window_rate(climate, result) is not none and window_rate(climate, result + 1) is none
+
+  if climate == :fridge { fridge_days } else { late_credit_days }
+}

@@ -1,0 +1,61 @@
+// What has been typed in the form so far, and what's still wrong with it.
+import ./rules/batches
+import ./rules/expiry
+import ./rules/goods { Goods, History, Seal }
+import ./rules/products { Cases, LoosePacks, Quantity }
+
+// The seal and the history have no default, since a guess could put an opened pack back on sale.
+pub data Entry {
+  batch: Text = "",
+  expiry: Text = "",
+  cases: Text = "",
+  loose: Text = "",
+  seal: Seal? = none,
+  history: History? = none,
+}
+
+pub table Field | advice: Str {
+  batch         | "Enter one of our product codes and four digits, such as AMX-2417."
+  expiry        | "Enter the expiry's month and year, such as 03/2028."
+  quantity      | "Enter at least one pack, in whole numbers: up to 99 cases and 999 loose packs."
+  seal          | "Choose the state of the seals."
+  history       | "Choose how the packs were stored."
+}
+
+pub fn Entry.quantity(self) -> Quantity? {
+  cases = try Cases.of(try parse_count(@cases))
+  loose = try LoosePacks.of(try parse_count(@loose))
+  if cases + loose > 0 { Quantity { cases, loose } } else { none }
+}
+
+fn parse_count(typed: Str) -> Int? {
+  if typed.is_blank() { 0 } else { typed.trim().to_int() }
+}
+
+pub fn Entry.lacks(self, field: Field) -> Bool {
+  match field {
+    :batch => batches.parse(@batch) is none
+    :expiry => expiry.parse(@expiry) is none
+    :quantity => @quantity() is none
+    :seal => @seal is none
+    :history => @history is none
+  }
+}
+
+pub fn Entry.goods(self) -> Goods? {
+  Goods {
+    batch: try batches.parse(@batch),
+    expiry: try expiry.parse(@expiry),
+    quantity: try @quantity(),
+    seal: try @seal,
+    history: try @history,
+  }
+}
+
+expect Entry { cases: " 2 " }.quantity() == Quantity { cases: 2 }
+expect Entry { cases: "99", loose: "999" }.quantity() == Quantity { cases: 99, loose: 999 }
+
+test "a quantity has to be whole, in range and more than nothing" {
+  (cases, loose) = each(("", ""), ("0", "0"), ("1.5", "1"), ("1", "-1"), ("100", ""), ("1", "1000"))
+  expect Entry { cases, loose }.quantity() is none
+}
