@@ -1,5 +1,6 @@
 import calls { CallError }
 import ./layout { Layout }
+import ./screens/crate
 import ./screens/deliveries
 
 view NotFound(error: CallError) at else in Layout {

@@ -9,6 +9,9 @@ pub view Layout(children: view()) {
     <header>
       <a class="brand" href="/"><Icon name={icons.pill_bottle}/>"{demo.wholesaler} Returns"</a>
       <nav>
+        <a href="/" aria-current={if @section == "" { "page" }}>
+          <Icon name={icons.package_open}/>"Crate"
+        </a>
         <a href="/deliveries" aria-current={if @section == "deliveries" { "page" }}>
           <Icon name={icons.truck}/>"Deliveries"
         </a>

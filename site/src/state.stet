@@ -3,6 +3,7 @@ import locale
 import storage
 import time { Date }
 import ./demo
+import ./rules/goods { Goods }
 
 pub var today = current_date()
 var first_desk = demo.open_desk(current_date())
@@ -22,4 +23,14 @@ task follow_the_date {
     await sleep(1m)
     @today = current_date()
   }
+}
+
+pub fn add(goods: Goods) { @saved.change(desk => desk.add(goods)) }
+
+pub fn load_sample() {
+  @saved.change(desk => {
+    // Another tab or a double click may have filled it already.
+    if not desk.crate.is_empty() { return }
+    for goods in demo.sample_crate(desk.ledger) { desk.add(goods) }
+  })
 }

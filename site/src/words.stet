@@ -1,11 +1,19 @@
 // How the page writes amounts and dates.
 import time { Date }
 import ./rules/goods { Cents, Delivery }
-import ./rules/products { Climate }
+import ./rules/products { Climate, Product, Quantity }
 
 pub fn money(cents: Cents) -> Text { "${(cents / 100).with_commas()}.{(cents % 100).zero_pad(2)}" }
 
 pub fn packs(count: Int) -> Text { count.with_noun("pack", "packs") }
+
+// Such as "2 cases of 12 + 6 = 30 packs".
+pub fn quantity(amount: Quantity, product: Product) -> Text {
+  total = packs(amount.in_packs(product))
+  if amount.cases == 0 { return total }
+  cases = "{amount.cases.with_noun("case", "cases")} of {product.packs_per_case}"
+  if amount.loose == 0 { "{cases} = {total}" } else { "{cases} + {amount.loose} = {total}" }
+}
 
 pub fn invoice(delivery: Delivery) -> Text { "INV-{delivery.invoice}" }
 

@@ -1,0 +1,25 @@
+// How each destination is named and drawn. Its color comes from its class in style.css.
+import icons { Icon }
+import ../rules/portions { Bin }
+
+pub table title(bin: Bin) -> Str {
+  :restock  => "Restock"
+  :cold     => "Cold restock"
+  :recall   => "Recall"
+  :disposal => "Disposal"
+  :stays    => "Stays with you"
+}
+
+pub view BinIcon(bin: Bin) {
+  match bin {
+    :restock => <Icon name={icons.package_check}/>
+    :cold => <Icon name={icons.snowflake}/>
+    :recall => <Icon name={icons.octagon_alert}/>
+    :disposal => <Icon name={icons.flame}/>
+    :stays => <Icon name={icons.store}/>
+  }
+}
+
+pub view BinTag(bin: Bin) {
+  <span class="bin-tag bin-{bin.name}"><BinIcon bin={bin}/>{title(bin)}</span>
+}

@@ -1,0 +1,181 @@
+// The form that puts packs in the crate.
+import icons { Icon }
+import text_search
+import widgets/combobox
+import ../entry { Entry, Field }
+import ../rules/batches { Batch }
+import ../rules/expiry
+import ../rules/goods { History, Seal }
+import ../state
+import ../words
+
+// These are outside the view, so that a half-filled form survives a look at another screen.
+var typed = Entry {}
+var shows_problems = false
+
+live batch = batches.parse(@typed.batch)
+
+pub view EntryForm() {
+  <form class="card entry" aria-label="Packs to return" on.submit={submit()}>
+    <h2>"Add packs"</h2>
+    <BatchField/>
+    <div class="amounts">
+      <TextField
+        field={:expiry}
+        id="expiry"
+        label="Expiry"
+        placeholder="MM/YYYY"
+        text={edit @typed.expiry}
+      />
+      <TextField
+        field={:quantity}
+        id="quantity"
+        label="Full cases"
+        inputmode="numeric"
+        placeholder="0"
+        text={edit @typed.cases}
+      />
+      <TextField
+        field={:quantity}
+        label="Loose packs"
+        inputmode="numeric"
+        placeholder="0"
+        text={edit @typed.loose}
+      />
+      <Problem field={:expiry}/>
+      <Problem field={:quantity}/>
+      if @batch is some(batch) and @typed.quantity() is some(quantity) and quantity.cases > 0 {
+        <small class="muted conversion">{words.quantity(quantity, batch.product)}</small>
+      }
+    </div>
+    <Condition/>
+    <footer>
+      <button class="primary"><Icon name={icons.plus}/>"Add to crate"</button>
+      <button type="button" class="ghost" disabled={@typed == Entry {}} on.click={clear()}>
+        "Clear"
+      </button>
+    </footer>
+  </form>
+}
+
+view BatchField() {
+  <div class="batch-field">
+    <label for="batch">"Batch number"</label>
+    <combobox.Combobox
+      id="batch"
+      placeholder="Type a batch or a product"
+      spellcheck="false"
+      text={@typed.batch}
+      options={suggestions(@typed.batch)}
+      aria-invalid={is_flagged(:batch)}
+      aria-describedby="problem-batch"
+      on.input={@typed.batch = value}
+      on.pick={pick(value)}
+    >
+      view row(option) {
+        <span class="batch">{option.label()}</span> " "
+        <span class="muted">{option.product.title}</span>
+      }
+    </combobox.Combobox>
+    <Problem field={:batch}/>
+    if @batch?.product is some(product) {
+      <small class="muted">
+        "{product.title} · {product.packs_per_case} to a case · keep at {words.climate(product.climate)}"
+      </small>
+    }
+  </div>
+}
+
+view TextField(field: Field, label: Str, edit text: Text, ...input) {
+  <label>
+    {label}
+    <input
+      ...
+      autocomplete="off"
+      aria-invalid={is_flagged(field)}
+      aria-describedby="problem-{field.name}"
+      value={edit @text}
+    />
+  </label>
+}
+
+view Condition() {
+  <fieldset id="seal" tabindex="-1" aria-describedby="problem-seal">
+    <legend>"Seals"</legend>
+    <div class="choices three">
+      for seal in Seal.all {
+        <label>
+          <input
+            type="radio"
+            name="seal"
+            checked={@typed.seal == seal}
+            on.change={@typed.seal = seal}
+          />
+          {seal.label}
+        </label>
+      }
+    </div>
+    <Problem field={:seal}/>
+  </fieldset>
+  <fieldset id="history" tabindex="-1" aria-describedby="problem-history">
+    <legend>"Storage since delivery"</legend>
+    <div class="choices">
+      for history in History.all {
+        <label>
+          <input
+            type="radio"
+            name="history"
+            checked={@typed.history == history}
+            on.change={@typed.history = history}
+          />
+          {history.label}
+        </label>
+      }
+    </div>
+    <Problem field={:history}/>
+  </fieldset>
+}
+
+view Problem(field: Field) {
+  if is_flagged(field) {
+    <small class="field-error" id="problem-{field.name}">{field.advice}</small>
+  }
+}
+
+fn is_flagged(field: Field) -> Bool { @shows_problems and @typed.lacks(field) }
+
+fn suggestions(text: Str) -> List<Batch> {
+  var found = List<Batch>()
+  for delivery in reverse state.ledger.deliveries {
+    option = delivery.batch
+    is_match = batches.compact(option.label()).contains(batches.compact(text))
+      or text_search.contains(option.product.title, text)
+    if is_match and not found.has(option) { found.push(option) }
+  }
+
+  found
+}
+
+fn pick(chosen: Batch) {
+  @typed.batch = chosen.label()
+  if state.books.deliveries_of(chosen).first() is some(newest) {
+    @typed.expiry = expiry.label(newest.expiry)
+  }
+}
+
+fn submit() {
+  goods = @typed.goods() else return show_problems()
+  state.add(goods)
+  clear()
+  Window.focus("batch")
+}
+
+fn show_problems() {
+  @shows_problems = true
+  if Field.all.first_where(field => @typed.lacks(field)) is some(first) { Window.focus(first.name) }
+}
+
+fn clear() {
+  @typed = Entry {}
+  @shows_problems = false
+}

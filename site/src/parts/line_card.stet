@@ -1,0 +1,44 @@
+// One line of the crate, with what happens to each part of it.
+import ./bins { BinTag }
+import ../explain
+import ../rules/expiry
+import ../rules/goods { Line }
+import ../rules/portions { Portion }
+import ../state
+import ../words
+
+pub view LineCard(line: Line) {
+  goods = line.goods
+  product = goods.batch.product
+
+  <li class="card line">
+    <header>
+      <div>
+        <h3>{product.title} " " <span class="batch muted">{goods.batch.label()}</span></h3>
+        <small class="muted facts">
+          "{words.quantity(goods.quantity, product)} · Exp. {expiry.label(goods.expiry)} · "
+          "{goods.seal.label} · {goods.history.label}"
+        </small>
+      </div>
+    </header>
+    for i, portion in state.portions if portion.line.id == line.id key i {
+      <PortionRow portion={portion}/>
+    }
+  </li>
+}
+
+view PortionRow(portion: Portion) {
+  <div class="portion">
+    <div class="where"><BinTag bin={portion.bin()}/></div>
+    <div class="two-lines why">
+      <span><b>"{words.packs(portion.packs)}."</b> " {explain.reason(portion, state.books)}"</span>
+      if portion.source is some(source) {
+        <small>
+          "{words.invoice(source.delivery)}, {words.age(source.delivery.date, state.today)}"
+          if source.percent > 0 { " · {explain.sum(portion.packs, source)}" }
+        </small>
+      }
+    </div>
+    <b class="number credit" class.muted={portion.credit() == 0}>{words.money(portion.credit())}</b>
+  </div>
+}

@@ -1,0 +1,63 @@
+import test_tabs { css, open_tab }
+import ./steps { add_packs, open_sample, pick_batch }
+
+with test_tabs
+
+test "cases are turned into packs, and split over two deliveries at their own prices" {
+  tab = open_tab("/")
+  pick_batch(tab, "amox")
+  tab.type("Full cases", "2")
+  tab.type("Loose packs", "11")
+  expect tab.texts(css(".conversion")) == ["2 cases of 12 + 11 = 35 packs"]
+  tab.click("Intact")
+  tab.click("Room, 15–25 °C")
+  tab.click("Add to crate")
+
+  // Of the older delivery's 36 packs, 28 have already gone back.
+  expect tab.texts(css(".why b")) == ["24 packs.", "8 packs.", "3 packs."]
+  expect tab.texts(css(".portion .bin-tag")) == ["Restock", "Restock", "Stays with you"]
+  expect tab.texts(css(".why small")) == [
+    "INV-78361, 3 days ago · 24 × $4.20 paid",
+    "INV-77997, 31 days ago · 8 × $3.26 (85% of $3.84 paid)",
+  ]
+  expect tab.texts(css(".portion .credit")) == ["$100.80", "$26.08", "$0.00"]
+}
+
+test "the next line doesn't inherit the last one's condition" {
+  tab = open_tab("/")
+  add_packs(tab, "SER-5120", 3)
+  expect tab.value("Batch number") == "" and tab.is_focused("Batch number")
+  expect not tab.is_checked("Intact") and not tab.is_checked("Room, 15–25 °C")
+}
+
+test "an unfinished form adds nothing, and says what's missing" {
+  tab = open_tab("/")
+  expect tab.count(css(".field-error")) == 0
+  tab.click("Add to crate")
+  expect tab.count(css(".field-error")) == 5 and tab.is_focused("Batch number")
+  pick_batch(tab, "ser5120")
+  tab.type("Loose packs", "2")
+  tab.click("No record")
+  tab.click("Add to crate")
+  expect tab.texts(css(".field-error")) == ["Choose the state of the seals."]
+  expect tab.is_visible("The crate is empty")
+  tab.click("Clear")
+  expect tab.count(css(".field-error")) == 0 and tab.value("Loose packs") == ""
+}
+
+test "a half-filled form survives a look at the deliveries" {
+  tab = open_tab("/")
+  tab.type("Loose packs", "7")
+  tab.click("Opened")
+  tab.click("Deliveries")
+  tab.click("Crate")
+  expect tab.value("Loose packs") == "7" and tab.is_checked("Opened")
+}
+
+test "the crate is kept through a reload, and shared with another tab" {
+  tab = open_sample()
+  add_packs(open_tab("/"), "OME-7731", 1)
+  expect tab.count(css(".line")) == 9
+  tab.reload()
+  expect tab.count(css(".line")) == 9
+}

@@ -1,0 +1,22 @@
+// Steps that the page tests share.
+import test_tabs { BrowserTab, css, open_tab }
+
+// Picking a batch from the list also fills in its expiry.
+pub fn pick_batch(tab: BrowserTab, batch: Str) {
+  tab.type("Batch number", batch)
+  tab.click(css("[role=option]"))
+}
+
+pub fn add_packs(tab: BrowserTab, batch: Str, loose: Int, seal: Str = "Intact") {
+  pick_batch(tab, batch)
+  tab.type("Loose packs", "{loose}")
+  tab.click(seal)
+  tab.click("Room, 15–25 °C")
+  tab.click("Add to crate")
+}
+
+pub fn open_sample() -> BrowserTab {
+  tab = open_tab("/")
+  tab.click("Try a sample crate")
+  tab
+}
