@@ -4,6 +4,7 @@ import storage
 import time { Date }
 import ./demo
 import ./rules/goods { Goods }
+import ./rules/packing
 
 pub var today = current_date()
 var first_desk = demo.open_desk(current_date())
@@ -14,6 +15,7 @@ pub live ledger = @saved.value.ledger
 pub live crate = @saved.value.crate
 pub live books = @ledger.books(@today)
 pub live portions = @books.assess(@crate)
+pub live cartons = packing.pack(@portions)
 
 fn current_date() -> Date { locale.local_date(Clock.now()) else time.date(Clock.now()) }
 

@@ -7,6 +7,8 @@ pub fn money(cents: Cents) -> Text { "${(cents / 100).with_commas()}.{(cents % 1
 
 pub fn packs(count: Int) -> Text { count.with_noun("pack", "packs") }
 
+pub fn boxes(count: Int) -> Text { count.with_noun("box", "boxes") }
+
 // Such as "2 cases of 12 + 6 = 30 packs".
 pub fn quantity(amount: Quantity, product: Product) -> Text {
   total = packs(amount.in_packs(product))

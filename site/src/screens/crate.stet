@@ -1,6 +1,7 @@
 // The first screen, where staff enter what's in the crate and see it sorted.
 import icons { Icon }
 import ../layout { Layout }
+import ../parts/bench { Bench }
 import ../parts/entry_form { EntryForm }
 import ../parts/line_card { LineCard }
 import ../state
@@ -16,19 +17,23 @@ view Crate() at "/" in Layout {
     </hgroup>
   </header>
   <div class="workspace">
-    <div class="stack"><EntryForm/></div>
-    if state.crate.is_empty() { <EmptyCrate/> } else { <Lines/> }
+    <EntryForm/>
+    <div class="stack">
+      <Bench/>
+      if state.crate.is_empty() { <EmptyCrate/> } else { <Lines/> }
+    </div>
   </div>
 }
 
 view EmptyCrate() {
   <div class="empty invitation">
-    <Icon name={icons.package_open}/>
     <h2>"The crate is empty"</h2>
     <p>
       "Add your first packs with the form, or try a crate with a bit of everything: a recall, a broken cold chain and a delivery that has mostly gone back already."
     </p>
-    <button on.click={state.load_sample()}>"Try a sample crate"</button>
+    <button on.click={state.load_sample()}>
+      <Icon name={icons.package_open}/>"Try a sample crate"
+    </button>
   </div>
 }
 

@@ -1,0 +1,34 @@
+// The packing bench: how many packs are going each way, and what they're worth.
+import ./bins
+import ./carton_picture { CartonPicture }
+import ../rules/portions { Bin, total_credit, total_packs }
+import ../state
+import ../words
+
+pub view Bench() {
+  <section class="card bench" aria-label="Sorted so far">
+    <ul>
+      for bin in Bin.all { <Pile bin={bin}/> }
+    </ul>
+    <div class="row bottom-line">
+      <p role="status">
+        <span class="muted">"Expected credit "</span>
+        <b class="total">{words.money(total_credit(state.portions))}</b>
+      </p>
+    </div>
+  </section>
+}
+
+view Pile(bin: Bin) {
+  packs = total_packs(state.portions.filter(portion => portion.bin() == bin))
+  boxes = state.cartons.count(carton => carton.bin == bin)
+
+  <li class="pile bin-{bin.name}">
+    <CartonPicture bin={bin} packs={packs}/>
+    <b>{bins.title(bin)}</b>
+    <small class="muted">
+      {words.packs(packs)}
+      if boxes > 1 { " in {words.boxes(boxes)}" }
+    </small>
+  </li>
+}
