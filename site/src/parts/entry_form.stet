@@ -2,6 +2,7 @@
 import icons { Icon }
 import text_search
 import widgets/combobox
+import ./matches { Matches }
 import ../entry { Entry, Field }
 import ../rules/batches { Batch }
 import ../rules/expiry
@@ -78,11 +79,7 @@ view BatchField() {
       }
     </combobox.Combobox>
     <Problem field={:batch}/>
-    if @batch?.product is some(product) {
-      <small class="muted">
-        "{product.title} · {product.packs_per_case} to a case · keep at {words.climate(product.climate)}"
-      </small>
-    }
+    if @batch is some(batch) { <Matches batch={batch}/> }
   </div>
 }
 
