@@ -22,6 +22,17 @@ pub table Field | advice: Str {
   history       | "Choose how the packs were stored."
 }
 
+pub fn Entry.from_goods(goods: Goods) -> Entry {
+  Entry {
+    batch: goods.batch.label(),
+    expiry: expiry.label(goods.expiry),
+    cases: "{goods.quantity.cases}",
+    loose: "{goods.quantity.loose}",
+    seal: goods.seal,
+    history: goods.history,
+  }
+}
+
 pub fn Entry.quantity(self) -> Quantity? {
   cases = try Cases.of(try parse_count(@cases))
   loose = try LoosePacks.of(try parse_count(@loose))

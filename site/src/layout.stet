@@ -1,5 +1,6 @@
 import icons { Icon }
 import router
+import widgets/toasts
 import ./demo
 
 pub view Layout(children: view()) {
@@ -19,5 +20,6 @@ pub view Layout(children: view()) {
       <div class="row muted wide-only"><Icon name={icons.store}/>{demo.pharmacy}</div>
     </header>
     <main class="flow">children()</main>
+    <toasts.ToastList/>
   </div>
 }

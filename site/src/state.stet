@@ -2,6 +2,7 @@
 import locale
 import storage
 import time { Date }
+import widgets/toasts
 import ./demo
 import ./rules/goods { Goods }
 import ./rules/packing
@@ -28,6 +29,17 @@ task follow_the_date {
 }
 
 pub fn add(goods: Goods) { @saved.change(desk => desk.add(goods)) }
+
+pub fn correct(id: Int, goods: Goods) { @saved.change(desk => desk.correct(id, goods)) }
+
+pub action remove(id: Int) {
+  overlap if running
+
+  line = @saved.change(desk => desk.remove(id)) else return
+  if await toasts.show_with_button("Removed {line.goods.batch.label()}.", "Undo") {
+    add(line.goods)
+  }
+}
 
 pub fn load_sample() {
   @saved.change(desk => {

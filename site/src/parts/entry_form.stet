@@ -1,12 +1,13 @@
-// The form that puts packs in the crate.
+// The form that puts packs in the crate, or corrects a line that's there.
 import icons { Icon }
 import text_search
 import widgets/combobox
+import widgets/toasts
 import ./matches { Matches }
 import ../entry { Entry, Field }
 import ../rules/batches { Batch }
 import ../rules/expiry
-import ../rules/goods { History, Seal }
+import ../rules/goods { History, Line, Seal }
 import ../state
 import ../words
 
@@ -14,47 +15,34 @@ import ../words
 var typed = Entry {}
 var shows_problems = false
 
+// While a line is being corrected, whatever was in the form before waits in `set_aside`.
+pub var correcting: Int? = none
+var set_aside = Entry {}
+
 live batch = batches.parse(@typed.batch)
+
+task drop_correction_of_missing_line {
+  run while @correcting is some(id) and not state.crate.any(line => line.id == id)
+
+  close_entry()
+}
 
 pub view EntryForm() {
   <form class="card entry" aria-label="Packs to return" on.submit={submit()}>
-    <h2>"Add packs"</h2>
+    <h2>
+      if @correcting is none { "Add packs" } else { "Correct this line" }
+    </h2>
     <BatchField/>
-    <div class="amounts">
-      <TextField
-        field={:expiry}
-        id="expiry"
-        label="Expiry"
-        placeholder="MM/YYYY"
-        text={edit @typed.expiry}
-      />
-      <TextField
-        field={:quantity}
-        id="quantity"
-        label="Full cases"
-        inputmode="numeric"
-        placeholder="0"
-        text={edit @typed.cases}
-      />
-      <TextField
-        field={:quantity}
-        label="Loose packs"
-        inputmode="numeric"
-        placeholder="0"
-        text={edit @typed.loose}
-      />
-      <Problem field={:expiry}/>
-      <Problem field={:quantity}/>
-      if @batch is some(batch) and @typed.quantity() is some(quantity) and quantity.cases > 0 {
-        <small class="muted conversion">{words.quantity(quantity, batch.product)}</small>
-      }
-    </div>
+    <Amounts/>
     <Condition/>
     <footer>
-      <button class="primary"><Icon name={icons.plus}/>"Add to crate"</button>
-      <button type="button" class="ghost" disabled={@typed == Entry {}} on.click={clear()}>
-        "Clear"
-      </button>
+      if @correcting is none {
+        <button class="primary"><Icon name={icons.plus}/>"Add to crate"</button>
+        <button type="button" class="ghost" on.click={close_entry()}>"Clear"</button>
+      } else {
+        <button class="primary">"Save changes"</button>
+        <button type="button" class="ghost" on.click={close_entry()}>"Cancel"</button>
+      }
     </footer>
   </form>
 }
@@ -80,6 +68,38 @@ view BatchField() {
     </combobox.Combobox>
     <Problem field={:batch}/>
     if @batch is some(batch) { <Matches batch={batch}/> }
+  </div>
+}
+
+view Amounts() {
+  <div class="amounts">
+    <TextField
+      field={:expiry}
+      id="expiry"
+      label="Expiry"
+      placeholder="MM/YYYY"
+      text={edit @typed.expiry}
+    />
+    <TextField
+      field={:quantity}
+      id="quantity"
+      label="Full cases"
+      inputmode="numeric"
+      placeholder="0"
+      text={edit @typed.cases}
+    />
+    <TextField
+      field={:quantity}
+      label="Loose packs"
+      inputmode="numeric"
+      placeholder="0"
+      text={edit @typed.loose}
+    />
+    <Problem field={:expiry}/>
+    <Problem field={:quantity}/>
+    if @batch is some(batch) and @typed.quantity() is some(quantity) and quantity.cases > 0 {
+      <small class="muted conversion">{words.quantity(quantity, batch.product)}</small>
+    }
   </div>
 }
 
@@ -162,8 +182,14 @@ fn pick(chosen: Batch) {
 
 fn submit() {
   goods = @typed.goods() else return show_problems()
-  state.add(goods)
-  clear()
+  if @correcting is some(id) {
+    state.correct(id, goods)
+  } else {
+    state.add(goods)
+    toasts.show("Added {words.packs(goods.packs())} of {goods.batch.label()}.", duration: 3s)
+  }
+
+  close_entry()
   Window.focus("batch")
 }
 
@@ -172,7 +198,15 @@ fn show_problems() {
   if Field.all.first_where(field => @typed.lacks(field)) is some(first) { Window.focus(first.name) }
 }
 
-fn clear() {
-  @typed = Entry {}
+pub fn begin_correction(line: Line) {
+  if @correcting is none { @set_aside = @typed }
+  if @correcting != line.id { @typed = Entry.from_goods(line.goods) }
+  @correcting = line.id
+  Window.focus("quantity")
+}
+
+fn close_entry() {
+  @typed = replace(edit @set_aside, Entry {})
+  @correcting = none
   @shows_problems = false
 }

@@ -1,5 +1,6 @@
 .line { padding: 0.85rem 1rem 0.25rem }
-header { display: flex; justify-content: space-between; align-items: start; margin-bottom: 0.6rem }
+.correcting { outline: 2px solid var(--primary) }
+header { display: grid; grid-template-columns: 1fr auto auto; gap: 0; align-items: start; margin-bottom: 0.6rem }
 h3 { margin: 0; font-family: var(--font-sans); font-size: 1rem }
 h3 .batch { margin-inline-start: 0.25rem; font-size: 0.875rem; font-weight: normal }
 

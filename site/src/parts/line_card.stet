@@ -1,5 +1,7 @@
 // One line of the crate, with what happens to each part of it.
+import icons { Icon }
 import ./bins { BinTag }
+import ./entry_form
 import ../explain
 import ../rules/expiry
 import ../rules/goods { Line }
@@ -11,7 +13,7 @@ pub view LineCard(line: Line) {
   goods = line.goods
   product = goods.batch.product
 
-  <li class="card line">
+  <li class="card line" class.correcting={entry_form.correcting == line.id}>
     <header>
       <div>
         <h3>{product.title} " " <span class="batch muted">{goods.batch.label()}</span></h3>
@@ -20,6 +22,20 @@ pub view LineCard(line: Line) {
           "{goods.seal.label} · {goods.history.label}"
         </small>
       </div>
+      <button
+        class="ghost icon"
+        aria-label="Correct {goods.batch.label()}"
+        on.click={entry_form.begin_correction(line)}
+      >
+        <Icon name={icons.pencil}/>
+      </button>
+      <button
+        class="ghost icon"
+        aria-label="Remove {goods.batch.label()}"
+        on.click={state.remove(line.id)}
+      >
+        <Icon name={icons.x}/>
+      </button>
     </header>
     for i, portion in state.portions if portion.line.id == line.id key i {
       <PortionRow portion={portion}/>

@@ -1,0 +1,47 @@
+import test_tabs { css, open_tab }
+import ../screens/steps { open_sample }
+
+with test_tabs
+
+test "correcting a line to opened moves it to disposal and takes away its credit" {
+  tab = open_sample()
+  tab.click("Correct AMX-2417")
+  expect tab.value("Full cases") == "2" and tab.value("Loose packs") == "6"
+  tab.click("Opened")
+  tab.click("Save changes")
+  expect tab.count(css(".line")) == 8
+  expect tab.texts(css(".pile small")) == ["3 packs", "5 packs", "10 packs", "44 packs", "8 packs"]
+  expect tab.texts(css(".total")) == ["$403.73"]
+}
+
+test "a canceled correction changes nothing, and brings back what was being typed" {
+  tab = open_sample()
+  tab.type("Loose packs", "77")
+  tab.click("Correct AMX-2417")
+  tab.click("Correct APX-1188")
+  tab.type("Loose packs", "1")
+  tab.click("Cancel")
+  expect tab.value("Loose packs") == "77" and tab.texts(css(".total")) == ["$524.09"]
+}
+
+test "a correction ends if another tab removes its line" {
+  tab = open_sample()
+  tab.click("Correct AMX-2417")
+  open_tab("/").click("Remove AMX-2417")
+  expect tab.is_visible("Add packs") and tab.value("Batch number") == ""
+}
+
+test "a removed line can be put back" {
+  tab = open_sample()
+  tab.click("Remove INS-3306")
+  expect tab.texts(css(".total")) == ["$329.59"]
+  tab.click("Undo")
+  expect tab.texts(css(".total")) == ["$524.09"]
+}
+
+test "a double click on Remove doesn't also take the line that moves into its place" {
+  test_tabs.browser_only()
+  tab = open_sample()
+  tab.double_click("Remove OME-7702")
+  expect tab.count(css(".line")) == 7
+}
