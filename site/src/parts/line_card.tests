@@ -40,8 +40,9 @@ test "a removed line can be put back" {
 }
 
 test "a double click on Remove doesn't also take the line that moves into its place" {
-  test_tabs.browser_only()
   tab = open_sample()
+  place = tab.bounding_box("Remove OME-7702")
   tab.double_click("Remove OME-7702")
+  expect tab.bounding_box("Remove LAT-0712").overlaps(place)
   expect tab.count(css(".line")) == 7
 }
