@@ -34,3 +34,11 @@ h1 { font-size: 2rem }
   font-weight: 600;
   white-space: nowrap;
 }
+
+/* The foot of a return has its totals beside its declaration. */
+.closing {
+  display: grid;
+  grid-template-columns: repeat(auto-fit, minmax(min(18rem, 100%), 1fr));
+  gap: 1.5rem 4rem;
+  break-inside: avoid;
+}

@@ -2,6 +2,7 @@ import calls { CallError }
 import ./layout { Layout }
 import ./screens/crate
 import ./screens/deliveries
+import ./screens/review
 
 view NotFound(error: CallError) at else in Layout {
   <title>"Not found"</title>

@@ -1,8 +1,10 @@
 // Says in plain words why a portion went where it did, and how its credit was worked out.
+import time { Date }
 import ./rules/expiry
 import ./rules/matching { Books }
+import ./rules/packing
 import ./rules/policy
-import ./rules/portions { Portion, Source }
+import ./rules/portions { Portion, Source, total_packs }
 import ./words
 
 // It only reads the deliveries, the recalls and the date, so later returns don't change its answer.
@@ -65,8 +67,24 @@ fn gap(portion: Portion, books: Books) -> Text {
   "The {policy.window_days(goods.batch.product.climate)}-day return window has closed."
 }
 
+pub fn overview(portions: [Portion]) -> Text {
+  staying = total_packs(portions.filter(portion => portion.bin() == :stays))
+  going = total_packs(portions) - staying
+  if going == 0 { return "There's nothing to send back." }
+  sent = "{words.packs(going)} to send in {words.boxes(packing.pack(portions).size)}"
+  if staying == 0 { "{sent}." } else { "{sent}, and {words.packs(staying)} to keep." }
+}
+
+// Names the portion's delivery, with its age on the day of the return, and gives the sum.
+pub fn working(portion: Portion, returned_on: Date) -> Text? {
+  source = try portion.source
+  days = time.days_between(source.delivery.date, returned_on)
+  origin = "{words.invoice(source.delivery)}, held {days.with_noun("day", "days")}"
+  if source.percent == 0 { origin } else { "{origin} · {sum(portion.packs, source)}" }
+}
+
 // Such as "6 × $3.26 (85% of $3.84 paid)".
-pub fn sum(packs: Int, source: Source) -> Text {
+fn sum(packs: Int, source: Source) -> Text {
   paid = "{words.money(source.delivery.paid)} paid"
   if source.percent == 100 { return "{packs} × {paid}" }
   "{packs} × {words.money(source.credit_per_pack())} ({source.percent}% of {paid})"

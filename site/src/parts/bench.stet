@@ -1,4 +1,5 @@
 // The packing bench: how many packs are going each way, and what they're worth.
+import icons { Icon }
 import ./bins
 import ./carton_picture { CartonPicture }
 import ../rules/portions { Bin, total_credit, total_packs }
@@ -15,6 +16,11 @@ pub view Bench() {
         <span class="muted">"Expected credit "</span>
         <b class="total">{words.money(total_credit(state.portions))}</b>
       </p>
+      if not state.cartons.is_empty() {
+        <a class="button primary" href="/review">
+          "Review {words.boxes(state.cartons.size)}"<Icon name={icons.arrow_right}/>
+        </a>
+      }
     </div>
   </section>
 }

@@ -10,6 +10,14 @@ pub table title(bin: Bin) -> Str {
   :stays    => "Stays with you"
 }
 
+pub table handling(bin: Bin) -> Str {
+  :restock  => "Sealed, resalable stock only."
+  :cold     => "Keep at 2–8 °C. Don't freeze."
+  :recall   => "Quarantine. Not for sale or use."
+  :disposal => "To be destroyed. Not for sale or use."
+  :stays    => "Don't send these."
+}
+
 pub view BinIcon(bin: Bin) {
   match bin {
     :restock => <Icon name={icons.package_check}/>

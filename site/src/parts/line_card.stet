@@ -48,12 +48,7 @@ view PortionRow(portion: Portion) {
     <div class="where"><BinTag bin={portion.bin()}/></div>
     <div class="two-lines why">
       <span><b>"{words.packs(portion.packs)}."</b> " {explain.reason(portion, state.books)}"</span>
-      if portion.source is some(source) {
-        <small>
-          "{words.invoice(source.delivery)}, {words.age(source.delivery.date, state.today)}"
-          if source.percent > 0 { " · {explain.sum(portion.packs, source)}" }
-        </small>
-      }
+      if explain.working(portion, state.today) is some(working) { <small>{working}</small> }
     </div>
     <b class="number credit" class.muted={portion.credit() == 0}>{words.money(portion.credit())}</b>
   </div>

@@ -17,8 +17,8 @@ test "cases are turned into packs, and split over two deliveries at their own pr
   expect tab.texts(css(".why b")) == ["24 packs.", "8 packs.", "3 packs."]
   expect tab.texts(css(".portion .bin-tag")) == ["Restock", "Restock", "Stays with you"]
   expect tab.texts(css(".why small")) == [
-    "INV-78361, 3 days ago · 24 × $4.20 paid",
-    "INV-77997, 31 days ago · 8 × $3.26 (85% of $3.84 paid)",
+    "INV-78361, held 3 days · 24 × $4.20 paid",
+    "INV-77997, held 31 days · 8 × $3.26 (85% of $3.84 paid)",
   ]
   expect tab.texts(css(".portion .credit")) == ["$100.80", "$26.08", "$0.00"]
 }

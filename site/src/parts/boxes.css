@@ -1,0 +1,34 @@
+ol, ul { margin: 0; padding: 0; list-style: none }
+
+.boxes { display: grid; grid-template-columns: repeat(auto-fill, minmax(15.5rem, 1fr)); gap: 1.5rem 1rem }
+.box { display: grid; grid-template-rows: auto 1fr; gap: 0.5rem }
+.picture { width: 10rem; margin: auto }
+
+.label {
+  display: flex;
+  flex-direction: column;
+  overflow: hidden;
+  border: 2px solid var(--bin);
+  border-radius: var(--radius);
+  background: var(--card);
+}
+
+h3 {
+  display: flex;
+  align-items: center;
+  gap: 0.5rem;
+  margin: 0;
+  padding: 0.5rem 0.85rem;
+  background: var(--bin);
+  color: var(--card);
+  font-size: 1.15rem;
+  font-weight: 700;
+  letter-spacing: 0.05em;
+  text-transform: uppercase;
+}
+
+.place { margin: 0.6rem 0.85rem 0; font-weight: 700 }
+.handling { margin: 0 0.85rem 0.6rem; color: var(--bin); font-size: 0.85rem }
+
+.contents { flex: 1; padding: 0.35rem 0.85rem; border-top: 1px solid var(--border) }
+.contents li { display: grid; grid-template-columns: 2.4rem 1fr; padding: 0.3rem 0 }

@@ -1,0 +1,50 @@
+// A card for each box, which lists what goes in it.
+import ./bins { BinIcon }
+import ./carton_picture { CartonPicture }
+import ../rules/expiry
+import ../rules/goods { Line }
+import ../rules/packing { Carton }
+import ../words
+
+pub view Boxes(cartons: [Carton]) {
+  <ol class="boxes">
+    for i, carton in cartons key i {
+      <li class="box bin-{carton.bin.name}">
+        <div class="picture"><CartonPicture bin={carton.bin} packs={carton.packs}/></div>
+        <div class="label">
+          <h3><BinIcon bin={carton.bin}/>{bins.title(carton.bin)}</h3>
+          <p class="place">"Box {i + 1} of {cartons.size} · {words.packs(carton.packs)}"</p>
+          <p class="handling">{bins.handling(carton.bin)}</p>
+          <Contents carton={carton}/>
+        </div>
+      </li>
+    }
+  </ol>
+}
+
+// Each entry gives its condition, since packs of one batch may belong in different boxes.
+view Contents(carton: Carton) {
+  <ul class="contents">
+    for line, packs in packs_by_line(carton) key line.id {
+      goods = line.goods
+      <li>
+        <b class="count">"{packs} ×"</b>
+        <div class="two-lines">
+          {goods.batch.product.title}
+          <small>
+            <span class="batch">{goods.batch.label()}</span> " · Exp. {expiry.label(goods.expiry)}"
+          </small>
+          <small>"{goods.seal.label} · {goods.history.label}"</small>
+        </div>
+      </li>
+    }
+  </ul>
+}
+
+// Whoever packs a box can't tell which delivery a pack came from, so those are added together.
+fn packs_by_line(carton: Carton) -> Map<Line, Int> {
+  var counts = Map<Line, Int>()
+  for item in carton.items { counts.get_or_insert(item.portion.line, 0) += item.packs }
+
+  counts
+}
