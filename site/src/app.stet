@@ -2,6 +2,8 @@ import calls { CallError }
 import ./layout { Layout }
 import ./screens/crate
 import ./screens/deliveries
+import ./screens/request
+import ./screens/returns
 import ./screens/review
 
 view NotFound(error: CallError) at else in Layout {

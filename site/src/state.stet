@@ -6,6 +6,7 @@ import widgets/toasts
 import ./demo
 import ./rules/goods { Goods }
 import ./rules/packing
+import ./rules/portions { Portion }
 
 pub var today = current_date()
 var first_desk = demo.open_desk(current_date())
@@ -20,11 +21,16 @@ pub live cartons = packing.pack(@portions)
 
 fn current_date() -> Date { locale.local_date(Clock.now()) else time.date(Clock.now()) }
 
+fn refresh_date() -> Date {
+  @today = current_date()
+  @today
+}
+
 // A page that's left open overnight has to see its windows close.
 task follow_the_date {
   loop {
     await sleep(1m)
-    @today = current_date()
+    _ = refresh_date()
   }
 }
 
@@ -47,4 +53,15 @@ pub fn load_sample() {
     if not desk.crate.is_empty() { return }
     for goods in demo.sample_crate(desk.ledger) { desk.add(goods) }
   })
+}
+
+// Returns the new request's number.
+pub fn finish(agreed: [Portion], signed_by: Str) -> Int {
+  date = refresh_date()
+  @saved.change(desk => desk.finish(agreed, signed_by, date))
+}
+
+pub fn reopen(number: Int) -> Bool {
+  date = refresh_date()
+  @saved.change(desk => desk.reopen(number, date))
 }

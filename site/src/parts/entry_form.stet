@@ -19,6 +19,7 @@ var shows_problems = false
 pub var correcting: Int? = none
 var set_aside = Entry {}
 
+pub live is_unfinished = @typed != Entry {}
 live batch = batches.parse(@typed.batch)
 
 task drop_correction_of_missing_line {

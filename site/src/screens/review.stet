@@ -1,9 +1,10 @@
 // The crate as it would be sent, to check before it's signed.
 import icons { Icon }
+import ../explain
 import ../layout { Layout }
 import ../parts/boxes { Boxes }
+import ../parts/declaration { Declaration }
 import ../parts/statement { Statement, Totals }
-import ../explain
 import ../state
 
 view Review() at "/review" in Layout {
@@ -23,6 +24,6 @@ view Review() at "/review" in Layout {
     </section>
   }
   if not state.cartons.is_empty() {
-    <div class="card closing"><Totals portions={state.portions}/></div>
+    <div class="card closing"><Totals portions={state.portions}/><Declaration/></div>
   }
 }

@@ -20,3 +20,14 @@ pub fn open_sample() -> BrowserTab {
   tab.click("Try a sample crate")
   tab
 }
+
+pub fn sign(tab: BrowserTab) {
+  tab.click(css(".bench a"))
+  tab.type("Your name", "Ada")
+  tab.click("The packs are as described above.")
+}
+
+pub fn finish(tab: BrowserTab) {
+  sign(tab)
+  tab.click("Finish and make labels")
+}

@@ -1,0 +1,59 @@
+import test_tabs { css, open_tab, wait }
+import ../screens/steps { add_packs, open_sample, sign }
+
+with test_tabs
+
+test "a return needs both a tick and a name" {
+  tab = open_sample()
+  tab.click("Review 4 boxes")
+  tab.click("Finish and make labels")
+  expect tab.is_visible("Check the return, and tick the box.")
+  tab.click("The packs are as described above.")
+  tab.click("Finish and make labels")
+  expect tab.is_visible("Enter your name.") and tab.address() == "/review"
+}
+
+test "a correction that wasn't saved is pointed out before signing" {
+  tab = open_sample()
+  tab.click("Review 4 boxes")
+  expect tab.count(css("form .alert")) == 0
+  tab.click("Back to the crate")
+  tab.click("Correct AMX-2417")
+  tab.click("Opened")
+  tab.click("Review 4 boxes")
+  expect tab.count(css("form .alert")) == 1
+}
+
+test "the tick goes if another tab changes the crate" {
+  tab = open_sample()
+  sign(tab)
+  expect tab.is_checked("The packs are as described above.")
+  add_packs(open_tab("/"), "OME-7731", 1)
+  expect not tab.is_checked("The packs are as described above.")
+  expect tab.texts(css(".due dd")) == ["$527.04"]
+}
+
+test "two tabs that have both signed make one return" {
+  first = open_sample()
+  second = open_tab("/")
+  sign(first)
+  sign(second)
+  first.double_click("Finish and make labels")
+  expect second.is_visible("There's nothing to send back.")
+  second.click("Returns")
+  expect second.texts(css("tbody a")) == ["R-1043", "R-1042", "R-1041"]
+}
+
+test "a return is refused if the crate changed without this tab hearing of it" {
+  tab = open_sample()
+  fuller = tab.stored(:local, "desk")
+  tab.click("Remove INS-3306")
+  wait(15s)
+  sign(tab)
+  tab.store(:local, "desk", fuller, is_heard: false)
+  tab.click("Finish and make labels")
+  expect tab.is_visible(
+    "The date or the crate has just changed. Check the return again, and tick the box."
+  )
+  expect tab.texts(css(".due dd")) == ["$524.09"]
+}

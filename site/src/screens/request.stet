@@ -1,0 +1,68 @@
+// One finished return, with its labels and its credit.
+import icons { Icon }
+import locale
+import router
+import widgets/dialog
+import widgets/toasts
+import ../explain
+import ../layout { Layout }
+import ../parts/boxes { Boxes }
+import ../parts/statement { Statement, Totals }
+import ../rules/desk
+import ../rules/ledger { Request }
+import ../rules/packing
+import ../state
+
+view RequestScreen(number: Int) at "/returns/{number}" in Layout {
+  <title>"Return R-{number}"</title>
+  if state.ledger.request(number) is some(request) {
+    <Finished request={request}/>
+  } else {
+    <div class="empty">
+      <h1>"There's no return R-{number}"</h1>
+      <p>"If it was reopened, its labels are no longer valid."</p>
+      <a href="/returns">"See all returns"</a>
+    </div>
+  }
+}
+
+view Finished(request: Request) {
+  <header>
+    <hgroup>
+      <h1>"Return {request.label()}"</h1>
+      <p>{explain.overview(request.portions)}</p>
+    </hgroup>
+    <div class="row">
+      if desk.can_reopen(request, state.today) {
+        <button class="ghost" on.click={ask_to_reopen(request.number)}>
+          <Icon name={icons.undo_2}/>"Reopen"
+        </button>
+      }
+    </div>
+  </header>
+  <Boxes cartons={packing.pack(request.portions)}/>
+  <section>
+    <h2>"Credit for {request.label()}, line by line"</h2>
+    <Statement portions={request.portions} books={state.ledger.books(request.date)}/>
+  </section>
+  <div class="card closing">
+    <Totals portions={request.portions}/>
+    <div class="two-lines signed">
+      <small>"The packs are as described above."</small>
+      <span class="signature">{request.signed_by}</span>
+      <small>{locale.date(request.date)}</small>
+    </div>
+  </div>
+}
+
+action ask_to_reopen(number: Int) {
+  skip if running
+
+  detail = "Its packs go back in the crate. Throw away any labels that you've printed for it."
+  if not await dialog.confirm("Reopen this return?", detail: detail, accept: "Reopen it") { return }
+  if state.reopen(number) {
+    router.push("/")
+  } else {
+    toasts.show("This return can no longer be reopened.", kind: :warning)
+  }
+}

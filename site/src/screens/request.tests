@@ -1,0 +1,38 @@
+import test_tabs { css, open_tab }
+import ./steps { add_packs, finish, open_sample }
+
+with test_tabs
+
+test "a finished return is kept, listed, and counted against the next" {
+  tab = open_sample()
+  finish(tab)
+  tab.reload()
+  expect tab.texts(css("h1")) == ["Return R-1043"] and tab.texts(css(".due dd")) == ["$524.09"]
+  tab.click("Returns")
+  expect tab.texts(css("tbody a")) == ["R-1043", "R-1042", "R-1041"]
+  expect tab.texts(css("tbody td"))[2..6] == ["Ada", "4", "62", "$524.09"]
+  tab.click("Crate")
+  add_packs(tab, "AMX-2417", 5)
+  expect tab.texts(css(".why b")) == ["2 packs.", "3 packs."]
+  expect tab.texts(css(".total")) == ["$6.52"]
+}
+
+test "reopening asks first, and then puts everything back in the crate" {
+  tab = open_sample()
+  finish(tab)
+  tab.click("Reopen")
+  tab.click("Cancel")
+  expect tab.is_visible("Return R-1043")
+  tab.click("Reopen")
+  tab.click("Reopen it")
+  expect tab.count(css(".line")) == 8 and tab.texts(css(".total")) == ["$524.09"]
+  tab.back()
+  expect tab.is_visible("There's no return R-1043")
+}
+
+test "an earlier return keeps the terms of its own day, and can't be reopened" {
+  tab = open_tab("/returns/1041")
+  expect tab.texts(css(".working"))[0] == "INV-77997, held 4 days · 28 × $3.84 paid"
+  expect tab.texts(css(".due dd")) == ["$107.52"]
+  expect not tab.is_visible("Reopen")
+}
