@@ -32,3 +32,13 @@ h3 {
 
 .contents { flex: 1; padding: 0.35rem 0.85rem; border-top: 1px solid var(--border) }
 .contents li { display: grid; grid-template-columns: 2.4rem 1fr; padding: 0.3rem 0 }
+
+.route { margin: 0; padding: 0.5rem 0.85rem; border-top: 1px solid var(--border); font-size: 0.8rem }
+
+/* A label has to read well from a black-and-white printer that leaves out backgrounds. */
+@media print {
+  .boxes { grid-template-columns: 1fr 1fr; break-after: page }
+  .box { display: block; break-inside: avoid }
+  .picture { display: none }
+  h3 { border-bottom: 4px solid; background: none; color: var(--bin); font-size: 1.6rem }
+}

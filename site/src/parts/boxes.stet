@@ -1,12 +1,15 @@
 // A card for each box, which lists what goes in it.
+import ./barcode { Barcode }
 import ./bins { BinIcon }
 import ./carton_picture { CartonPicture }
+import ../demo
 import ../rules/expiry
 import ../rules/goods { Line }
 import ../rules/packing { Carton }
 import ../words
 
-pub view Boxes(cartons: [Carton]) {
+// Once the return has a `number`, each card is a label to print.
+pub view Boxes(cartons: [Carton], number: Int? = none) {
   <ol class="boxes">
     for i, carton in cartons key i {
       <li class="box bin-{carton.bin.name}">
@@ -16,6 +19,10 @@ pub view Boxes(cartons: [Carton]) {
           <p class="place">"Box {i + 1} of {cartons.size} · {words.packs(carton.packs)}"</p>
           <p class="handling">{bins.handling(carton.bin)}</p>
           <Contents carton={carton}/>
+          if number is some(finished) {
+            <p class="route">"From {demo.pharmacy}"<br/>"To " <b>"{demo.wholesaler} Returns"</b></p>
+            <Barcode text="R-{finished}-{i + 1}"/>
+          }
         </div>
       </li>
     }

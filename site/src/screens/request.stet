@@ -38,9 +38,12 @@ view Finished(request: Request) {
           <Icon name={icons.undo_2}/>"Reopen"
         </button>
       }
+      <button class="primary" on.click={Window.print()}>
+        <Icon name={icons.printer}/>"Print labels and credit"
+      </button>
     </div>
   </header>
-  <Boxes cartons={packing.pack(request.portions)}/>
+  <Boxes cartons={packing.pack(request.portions)} number={request.number}/>
   <section>
     <h2>"Credit for {request.label()}, line by line"</h2>
     <Statement portions={request.portions} books={state.ledger.books(request.date)}/>

@@ -36,3 +36,19 @@ test "an earlier return keeps the terms of its own day, and can't be reopened" {
   expect tab.texts(css(".due dd")) == ["$107.52"]
   expect not tab.is_visible("Reopen")
 }
+
+test "each box's label has its own number and barcode, and prints without the buttons" {
+  tab = open_tab("/")
+  add_packs(tab, "ATV-9054", 50)
+  add_packs(tab, "ATV-9054", 1, seal: "Opened")
+  finish(tab)
+  expect tab.is_visible("Print labels and credit")
+  tab.set_printing(true)
+  expect not tab.is_visible("Print labels and credit")
+  expect tab.texts(css("figcaption")) == ["R-1043-1", "R-1043-2", "R-1043-3"]
+  expect tab.texts(css(".count")) == ["48 ×", "2 ×", "1 ×"]
+  expect tab.has_text(css(".box.bin-disposal"), "Opened")
+
+  // That's five bars for each of eight characters and two marks.
+  expect tab.count(css(".box.bin-disposal rect")) == 50
+}
