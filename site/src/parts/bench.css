@@ -17,6 +17,8 @@ ul {
 .bottom-line p { margin: 0 }
 .total { margin-inline-start: 0.35rem; font-size: 1.6rem; font-variant-numeric: tabular-nums }
 
+.deadline { display: flex; gap: 0.4rem; margin: -0.5rem 1rem 0.75rem; font-size: 0.85rem }
+
 @media (max-width: 40rem) {
   .pile, .pile small { font-size: 0.7rem; line-height: 1.3 }
 }

@@ -1,7 +1,9 @@
 // The packing bench: how many packs are going each way, and what they're worth.
 import icons { Icon }
+import locale
 import ./bins
 import ./carton_picture { CartonPicture }
+import ../rules/deadline
 import ../rules/portions { Bin, total_credit, total_packs }
 import ../state
 import ../words
@@ -22,7 +24,17 @@ pub view Bench() {
         </a>
       }
     </div>
+    <DeadlineNotice/>
   </section>
+}
+
+view DeadlineNotice() {
+  due = deadline.next(state.books, state.crate) else return
+  day = if due.last_day == state.today { "today" } else { "by {locale.date(due.last_day)}" }
+
+  <p class="deadline warning">
+    <Icon name={icons.clock}/>"Finish {day}, or the credit drops by {words.money(due.loss)}."
+  </p>
 }
 
 view Pile(bin: Bin) {
