@@ -5,6 +5,7 @@ import ./screens/deliveries
 import ./screens/request
 import ./screens/returns
 import ./screens/review
+import ./screens/terms
 
 view NotFound(error: CallError) at else in Layout {
   <title>"Not found"</title>

@@ -20,6 +20,9 @@ pub view Layout(children: view()) {
         <a href="/returns" aria-current={if @section == "returns" { "page" }}>
           <Icon name={icons.receipt_text}/>"Returns"
         </a>
+        <a href="/terms" aria-current={if @section == "terms" { "page" }}>
+          <Icon name={icons.scale}/>"Terms"
+        </a>
       </nav>
       <div class="row muted wide-only"><Icon name={icons.store}/>{demo.pharmacy}</div>
     </header>

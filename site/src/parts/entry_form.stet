@@ -14,10 +14,10 @@ import ../words
 // These are outside the view, so that a half-filled form survives a look at another screen.
 var typed = Entry {}
 var shows_problems = false
-
-// While a line is being corrected, whatever was in the form before waits in `set_aside`.
 pub var correcting: Int? = none
-var set_aside = Entry {}
+
+// An entry that's interrupted, as by a correction, waits here until the form is free again.
+var set_aside: List<Entry> = []
 
 pub live is_unfinished = @typed != Entry {}
 live batch = batches.parse(@typed.batch)
@@ -200,14 +200,30 @@ fn show_problems() {
 }
 
 pub fn begin_correction(line: Line) {
-  if @correcting is none { @set_aside = @typed }
-  if @correcting != line.id { @typed = Entry.from_goods(line.goods) }
-  @correcting = line.id
+  if @correcting != line.id {
+    make_room()
+    @typed = Entry.from_goods(line.goods)
+    @correcting = line.id
+  }
+
   Window.focus("quantity")
 }
 
-fn close_entry() {
-  @typed = replace(edit @set_aside, Entry {})
+pub fn begin_with(chosen: Batch) {
+  if @correcting is none and @batch == chosen { return }
+  make_room()
+  pick(chosen)
+}
+
+fn make_room() {
+  if @correcting is none and @typed != Entry {} { @set_aside.push(@typed) }
+  show(Entry {})
+}
+
+fn close_entry() { show(@set_aside.pop() else Entry {}) }
+
+fn show(next: Entry) {
+  @typed = next
   @correcting = none
   @shows_problems = false
 }
