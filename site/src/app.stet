@@ -1,4 +1,5 @@
 import calls { CallError }
+import widgets/dialog
 import ./layout { Layout }
 import ./screens/crate
 import ./screens/deliveries
@@ -6,6 +7,10 @@ import ./screens/request
 import ./screens/returns
 import ./screens/review
 import ./screens/terms
+import ./state
+
+// Nothing erases the returns without asking.
+claim before state.start_over() { dialog.confirm returned true }
 
 view NotFound(error: CallError) at else in Layout {
   <title>"Not found"</title>

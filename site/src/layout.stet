@@ -3,6 +3,7 @@ import router
 import widgets/dialog
 import widgets/toasts
 import ./demo
+import ./state
 
 pub view Layout(children: view()) {
   live section = router.segments().first() else ""
@@ -26,8 +27,47 @@ pub view Layout(children: view()) {
       </nav>
       <div class="row muted wide-only"><Icon name={icons.store}/>{demo.pharmacy}</div>
     </header>
-    <main class="flow">children()</main>
+    <main class="flow">
+      <StorageProblems/>
+      children()
+      <Footer/>
+    </main>
     <toasts.ToastList/>
     <dialog.ConfirmDialog/>
   </div>
+}
+
+view StorageProblems() {
+  if state.is_unreadable {
+    <p class="alert danger unreadable" role="alert">
+      "What was saved here couldn't be read, so your crate and your own returns are missing."
+    </p>
+  }
+  if state.is_unsaved {
+    <p class="alert danger unsaved" role="alert">
+      "This browser wouldn't save your last change, so it'll be lost when you leave."
+    </p>
+  }
+}
+
+view Footer() {
+  <footer class="row muted">
+    <span>"The deliveries, prices and recalls are made up. Nothing leaves this browser."</span>
+    <button class="link" on.click={ask_to_start_over()}>"Start over with fresh deliveries"</button>
+  </footer>
+}
+
+action ask_to_start_over() {
+  skip if running
+
+  detail = "This erases your crate and your returns, and dates the deliveries from today."
+  if await dialog.confirm(
+    "Start over?",
+    detail: detail,
+    accept: "Erase them",
+    is_destructive: true,
+  ) {
+    state.start_over()
+    router.push("/")
+  }
 }

@@ -11,7 +11,9 @@ import ./rules/portions { Portion }
 pub var today = current_date()
 var first_desk = demo.open_desk(current_date())
 
-live saved = storage.slot("desk", @first_desk)
+live saved = storage.slot("desk", @first_desk, shows_notice: false)
+pub live is_unreadable = @saved.is_unreadable
+pub live is_unsaved = @saved.has_failed
 
 pub live ledger = @saved.value.ledger
 pub live crate = @saved.value.crate
@@ -64,4 +66,10 @@ pub fn finish(agreed: [Portion], signed_by: Str) -> Int {
 pub fn reopen(number: Int) -> Bool {
   date = refresh_date()
   @saved.change(desk => desk.reopen(number, date))
+}
+
+pub fn start_over() {
+  // An Undo that's still on offer would bring back a line from the old crate.
+  remove.stop()
+  @saved.set(demo.open_desk(refresh_date()))
 }

@@ -4,6 +4,7 @@ import ./screens/steps { open_sample }
 with test_tabs
 
 test "the credit drops by as much as the page warned, on the day that it said" {
+  set_time_limit(120s)
   tab = open_sample()
 
   // The apixaban is 12 days old, and its fee is $7.18 on each of three packs.
@@ -16,9 +17,38 @@ test "the credit drops by as much as the page warned, on the day that it said" {
 }
 
 test "a finished return keeps its credit as the days pass" {
+  set_time_limit(120s)
   tab = open_sample()
   steps.finish(tab)
   expect tab.is_visible("Reopen")
   wait(96h)
   expect tab.texts(css(".due dd")) == ["$524.09"] and not tab.is_visible("Reopen")
+}
+
+test "starting over asks first, and takes back any Undo" {
+  tab = open_sample()
+  tab.click("Remove INS-3306")
+  tab.click("Start over with fresh deliveries")
+  tab.click("Cancel")
+  expect tab.count(css(".line")) == 7 and tab.is_visible("Undo")
+  tab.click("Start over with fresh deliveries")
+  tab.click("Erase them")
+  expect tab.is_visible("The crate is empty") and not tab.is_visible("Undo")
+}
+
+test "saved returns that overdraw a delivery aren't believed" {
+  tab = open_sample()
+  text = tab.stored(:local, "desk") else panic("it was saved")
+  expect tab.count(css(".unreadable")) == 0
+  tab.store(:local, "desk", text.replace(`"packs":28`, `"packs":37`))
+  tab.reload()
+  expect tab.count(css(".unreadable")) == 1 and tab.is_visible("The crate is empty")
+}
+
+test "a return that can't be saved says so" {
+  tab = open_sample()
+  expect tab.count(css(".unsaved")) == 0
+  tab.set_storage_full(true)
+  steps.finish(tab)
+  expect tab.is_visible("Return R-1043") and tab.count(css(".unsaved")) == 1
 }

@@ -27,7 +27,9 @@ pub type Ledger {
   next_number: Int,
 }
   // No delivery is credited for more packs than it contained, counting every return.
+  // allow(slow-guard): It's read from this browser's own storage, and has a score of deliveries.
   claim every it in @deliveries { returned(@requests, it) <= it.packs() }
+  // allow(slow-guard): The same goes for this.
   claim every request in @requests {
     every it in request.portions { is_justified(it, @deliveries, @recalls, request.date) }
   }
