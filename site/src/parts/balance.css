@@ -3,6 +3,6 @@
 .returned { background: var(--muted-foreground) }
 .in-crate { background: var(--highlight) }
 
-.key { display: flex; gap: 1rem; margin: 0; font-size: 0.8rem }
+.key { --gap: 1rem; margin: 0; font-size: 0.8rem }
 .key span { display: flex; align-items: center; gap: 0.35rem }
 i { width: 0.9rem; height: 0.5rem; border-radius: 1rem }

@@ -8,7 +8,7 @@ pub view Balance(delivered: Int, returned: Int, in_crate: Int) {
 }
 
 pub view BalanceKey() {
-  <p class="key muted" aria-hidden="true">
+  <p class="row key muted wide-only" aria-hidden="true">
     <span><i class="returned"></i>"Returned"</span>
     <span><i class="in-crate"></i>"In this crate"</span>
     <span><i></i>"Left"</span>

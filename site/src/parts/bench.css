@@ -20,5 +20,7 @@ ul {
 .deadline { display: flex; gap: 0.4rem; margin: -0.5rem 1rem 0.75rem; font-size: 0.85rem }
 
 @media (max-width: 40rem) {
+  .bottom-line .button { flex: 1 0 100% }
+  .deadline { margin-top: 0 }
   .pile, .pile small { font-size: 0.7rem; line-height: 1.3 }
 }

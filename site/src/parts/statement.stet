@@ -25,11 +25,11 @@ pub view Statement(portions: [Portion], books: Books) {
   live rows =
     List.filled_by(portions.size, position => row_for(position, portions[position], books))
   live columns = [
-    data_table.column("product", "Product"),
-    data_table.column("bin", "Goes to"),
-    data_table.column("packs", "Packs"),
+    data_table.column("product", "Product", width: 180),
+    data_table.column("bin", "Goes to", width: 160),
+    data_table.column("packs", "Packs", width: 100),
     data_table.column("reason", "Why", sortable: false, cell_class: "wrap"),
-    data_table.column("credit", "Credit"),
+    data_table.column("credit", "Credit", width: 110),
   ]
 
   // All the rows are on one page, so that the total can be checked against them.

@@ -11,7 +11,9 @@ import ../parts/statement { Statement, Totals }
 import ../rules/desk
 import ../rules/ledger { Request }
 import ../rules/packing
+import ../rules/portions { total_credit }
 import ../state
+import ../words
 
 view RequestScreen(number: Int) at "/returns/{number}" in Layout {
   <title>"Return R-{number}"</title>
@@ -30,7 +32,10 @@ view Finished(request: Request) {
   <header>
     <hgroup>
       <h1>"Return {request.label()}"</h1>
-      <p>{explain.overview(request.portions)}</p>
+      <p>
+        "{explain.overview(request.portions)} "
+        <b>"Expect a credit of {words.money(total_credit(request.portions))}."</b>
+      </p>
     </hgroup>
     <div class="row">
       if desk.can_reopen(request, state.today) {

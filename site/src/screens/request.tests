@@ -8,6 +8,7 @@ test "a finished return is kept, listed, and counted against the next" {
   finish(tab)
   tab.reload()
   expect tab.texts(css("h1")) == ["Return R-1043"] and tab.texts(css(".due dd")) == ["$524.09"]
+  expect tab.is_visible("Expect a credit of $524.09.")
   tab.click("Returns")
   expect tab.texts(css("tbody a")) == ["R-1043", "R-1042", "R-1041"]
   expect tab.texts(css("tbody td"))[2..6] == ["Ada", "4", "62", "$524.09"]

@@ -30,7 +30,7 @@ view Returns() at "/returns" in Layout {
     data_table.column("signed_by", "Signed by"),
     data_table.column("boxes", "Boxes"),
     data_table.column("packs", "Packs"),
-    data_table.column("credit", "Credit"),
+    data_table.column("credit", "Credit", cell_class: "card-top"),
   ]
   live table = data_table.table(@rows, row => row.label, @columns, default_sort: "-label")
 
@@ -38,7 +38,7 @@ view Returns() at "/returns" in Layout {
   <header>
     <hgroup>
       <h1>"Returns"</h1>
-      <p>"Each of these counts against its deliveries, so no pack is credited twice."</p>
+      <p>"Each of these counts against its deliveries. Open one for its labels and its credit."</p>
     </hgroup>
   </header>
   <data_table.Table table={@table} label="Returns">
