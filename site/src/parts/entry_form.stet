@@ -97,11 +97,24 @@ view Amounts() {
       text={edit @typed.loose}
     />
     <Problem field={:expiry}/>
+    <ExpiryMismatch/>
     <Problem field={:quantity}/>
     if @batch is some(batch) and @typed.quantity() is some(quantity) and quantity.cases > 0 {
       <small class="muted conversion">{words.quantity(quantity, batch.product)}</small>
     }
   </div>
+}
+
+// A wrong expiry would cost the credit, and could send good packs to be destroyed.
+view ExpiryMismatch() {
+  entered = expiry.parse(@typed.expiry) else return
+  deliveries = state.books.deliveries_of(@batch else return)
+
+  if deliveries.first() is some(newest) and deliveries.all(it => it.expiry != entered) {
+    <small class="warning mismatch" role="alert">
+      "We delivered this batch with expiry {expiry.label(newest.expiry)}. Check the pack."
+    </small>
+  }
 }
 
 view TextField(field: Field, label: Str, edit text: Text, ...input) {

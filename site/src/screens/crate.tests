@@ -61,3 +61,12 @@ test "the crate is kept through a reload, and shared with another tab" {
   tab.reload()
   expect tab.count(css(".line")) == 9
 }
+
+test "an expiry that's left over from another batch is questioned" {
+  tab = open_tab("/")
+  pick_batch(tab, "MET-6348")
+  expect tab.count(css(".mismatch")) == 0
+  tab.type("Batch number", "MET-6602")
+  expect tab.texts(css(".mismatch"))
+    == ["We delivered this batch with expiry 07/2028. Check the pack."]
+}
