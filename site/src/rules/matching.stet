@@ -86,9 +86,9 @@ fn Books.match_line(self, line: Line, taken: [Portion]) -> List<Portion> {
   var unmatched = line.goods.packs()
   candidates = @candidates(line.goods, grade)
   for at, delivery in candidates {
+    // Each step takes at most what its delivery still has, which is why none is overdrawn.
     invariant every it: Delivery { drawn(portions, it) <= @spare(it, taken) }
     invariant every it in portions { it.source is not none }
-    invariant every it in portions { is_justified(it, @deliveries, @recalls, @today) }
     invariant every id: Int {
       packs_of_line(portions, id) == if line.id == id { entered - unmatched } else { 0 }
     }

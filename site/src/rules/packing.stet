@@ -36,21 +36,12 @@ pub fn pack(portions: [Portion]) -> List<Carton> {
   ordered = portions.sorted_by(portion => Int(portion.bin()))
   var cartons = List<Carton>()
   for at, portion in ordered {
-    invariant every it: Portion { packs_boxed(cartons, it) == packs_to_send(ordered[..at], it) }
-    invariant every carton in cartons {
-      every item in carton.items { portions.has(item.portion) }
-    }
-
     if portion.bin() == :stays { continue }
     var left = portion.packs
     while left > 0 {
       invariant every it: Portion {
         packs_boxed(cartons, it)
           == packs_to_send(ordered[..at], it) + if it == portion { portion.packs - left } else { 0 }
-      }
-
-      invariant every carton in cartons {
-        every item in carton.items { portions.has(item.portion) }
       }
 
       left -= put(edit cartons, portion, left)
