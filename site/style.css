@@ -42,3 +42,8 @@ h1 { font-size: 2rem }
   gap: 1.5rem 4rem;
   break-inside: avoid;
 }
+
+/* On paper, the statement's fixed columns would leave its reasons no room. */
+@media print {
+  .statement :is(col, th, td) { width: auto !important; min-width: 0 !important }
+}

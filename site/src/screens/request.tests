@@ -1,5 +1,10 @@
+import json
 import test_tabs { css, open_tab }
+import time
 import ./steps { add_packs, finish, open_sample }
+import ../demo
+import ../rules/goods { Goods }
+import ../rules/products { Quantity }
 
 with test_tabs
 
@@ -52,4 +57,23 @@ test "each box's label has its own number and barcode, and prints without the bu
 
   // That's five bars for each of eight characters and two marks.
   expect tab.count(css(".box.bin-disposal rect")) == 50
+}
+
+test "a long return prints every line of its credit" {
+  set_time_limit(120s)
+  var full = demo.open_desk(time.Date { year: 2027, month: 3, day: 1 })
+  amoxicillin = demo.sample_crate(full.ledger)[0]
+  for _ in 0..80 {
+    full.add(Goods { ..amoxicillin, quantity: Quantity { loose: 1 } })
+  }
+
+  tab = open_tab("/")
+  tab.store(:local, "desk", json.encode(full))
+  finish(tab)
+
+  // That's 24 packs at $4.20, and 8 at $3.26.
+  expect tab.texts(css(".due dd")) == ["$126.88"]
+  tab.resize(740, 800)
+  tab.set_printing(true)
+  expect tab.count(css(".statement .credit")) == 80
 }
