@@ -45,7 +45,7 @@ view StorageProblems() {
   }
   if state.is_unsaved {
     <p class="alert danger unsaved" role="alert">
-      "This browser wouldn't save your last change, so it'll be lost when you leave."
+      "This browser won't save, so anything new here will be lost when you leave."
     </p>
   }
 }

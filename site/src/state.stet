@@ -28,6 +28,14 @@ fn refresh_date() -> Date {
   @today
 }
 
+// The deliveries are dated from the first visit, so they're saved even if it changes nothing.
+// `change` keeps whatever another tab has just saved, and what can't be read is left alone.
+task save_first_desk {
+  if @saved.found is none and not @saved.is_unreadable {
+    @saved.change(_ => {})
+  }
+}
+
 // A page that's left open overnight has to see its windows close.
 task follow_the_date {
   loop {

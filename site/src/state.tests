@@ -1,7 +1,33 @@
-import test_tabs { css, wait }
+import test_tabs { css, open_blank_tab, open_tab, wait }
 import ./screens/steps { open_sample }
 
 with test_tabs
+
+test "the deliveries keep their dates after a visit that changed nothing" {
+  first = open_tab(each("/deliveries", "/terms"))
+  first.close()
+  wait(240h)
+  later = open_tab("/deliveries")
+  expect later.texts(css("tbody td"))[2] == "Feb 27, 2027 INV-78374 · 12 days ago"
+}
+
+test "a look at the page leaves what it can't read as it was, and goes on saying so" {
+  tab = open_tab("/")
+  tab.store(:local, "desk", "damaged")
+  tab.reload()
+  tab.reload()
+  expect tab.count(css(".unreadable")) == 1 and tab.stored(:local, "desk") == "damaged"
+}
+
+test "a first visit says so if its deliveries can't be saved" {
+  tab = open_blank_tab()
+  tab.set_storage_full(true)
+  tab.visit("/")
+  expect tab.count(css(".unsaved")) == 1
+  tab.set_storage_full(false)
+  tab.click("Try a sample crate")
+  expect tab.count(css(".unsaved")) == 0
+}
 
 test "the credit drops by as much as the page warned, on the day that it said" {
   set_time_limit(120s)
