@@ -37,6 +37,19 @@ test "reopening frees the packs, only once and only on the same day" {
   expect sign(edit desk) == number + 1
 }
 
+test "reopening one of the day's returns leaves the others as they were" {
+  var desk = Desk(Ledger([delivered(14, 10)], []))
+  for packs in [1, 2, 3] {
+    desk.add(sound(packs))
+    _ = sign(edit desk)
+  }
+
+  var others = copy desk.ledger.requests
+  reopened = others.remove(each(0..3))
+  expect desk.reopen(reopened.number, today)
+  expect desk.ledger.requests == others
+}
+
 type Few = Int where 0 <= it <= 6
 type Step = add(Few, Seal) | remove(Few) | finish | reopen(Few)
 

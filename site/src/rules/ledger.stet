@@ -33,6 +33,16 @@ pub type Ledger {
   claim every request in @requests {
     every it in request.portions { is_justified(it, @deliveries, @recalls, request.date) }
   }
+  // No two returns have the same number, and none has a number that's still to be given out.
+  // allow(slow-guard): A pharmacy makes a few returns a week.
+  claim every later in 0..@requests.size {
+    every earlier in 0..later { @requests[earlier].number < @requests[later].number }
+  }
+  claim every request in @requests { request.number < @next_number }
+  // Nothing changes a delivery or a recall, or frees a number to be used again.
+  claim every method {
+    @deliveries == old @deliveries and @recalls == old @recalls and @next_number >= old @next_number
+  }
 
 pub Ledger is Json
 
@@ -55,11 +65,24 @@ pub fn Ledger.books(self, today: Date) -> Books {
 }
 
 pub fn Ledger.request(self, number: Int) -> Request? {
+  claim if result is some(found) { @requests.has(found) and found.number == number }
+  claim every it in @requests {
+    if it.number == number { result == it }
+  }
+
   @requests.first_where(request => request.number == number)
 }
 
 // Returns the new request's number.
 pub fn Ledger.file(edit self, lines: [Line], signed_by: Str, date: Date) -> Int {
+  claim result == old @next_number
+  claim @requests.last() is some(filed)
+    and @requests == old @requests + [filed]
+    and filed.number == result
+    and filed.date == date
+    and filed.signed_by == signed_by
+    and filed.lines == lines
+
   portions = @books(date).assess(lines)
   @requests.push(Request { number: @next_number, date, signed_by, lines, portions })
   @next_number += 1
@@ -68,6 +91,8 @@ pub fn Ledger.file(edit self, lines: [Line], signed_by: Str, date: Date) -> Int 
 
 // The number isn't used again, since it may be on a label that has been printed.
 pub fn Ledger.withdraw(edit self, number: Int) {
+  claim @requests == (old @requests).filter(it => it.number != number)
+
   at = @requests.find_where(request => request.number == number) else return
   _ = @requests.remove(at)
 }
