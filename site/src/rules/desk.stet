@@ -8,22 +8,43 @@ import ./portions { Portion }
 pub type Refusal = out_of_date | nothing_to_send | unsigned
 
 pub type Desk { pub readonly ledger: Ledger, pub readonly crate: List<Line>, next_id: Int }
+  // No two lines have the same id, so a correction or a removal touches just one.
+  // allow(slow-guard): A crate is entered by hand.
+  claim every later in 0..@crate.size {
+    every earlier in 0..later { @crate[earlier].id < @crate[later].id }
+  }
+  claim every line in @crate { line.id < @next_id }
+  // Only finishing and reopening touch the returns, whatever methods are added later.
+  claim every method except [finish, reopen] { @ledger == old @ledger }
+  claim every method {
+    @ledger.deliveries == old @ledger.deliveries and @ledger.recalls == old @ledger.recalls
+  }
+
 pub Desk is Json
+
+spec fn goods_in(lines: [Line]) -> [Goods] { lines.map(line => line.goods) }
 
 pub fn Desk.new(ledger: Ledger) -> Desk { Desk { ledger, crate: [], next_id: 1 } }
 
 pub fn Desk.add(edit self, goods: Goods) {
+  claim @crate == old @crate + [Line { id: old @next_id, goods }]
+
   @crate.push(Line { id: @next_id, goods })
   @next_id += 1
 }
 
 pub fn Desk.correct(edit self, id: Int, goods: Goods) {
+  claim @crate == (old @crate).map(line => if line.id == id { Line { id, goods } } else { line })
+
   for edit line in @crate {
     if line.id == id { line.goods = goods }
   }
 }
 
 pub fn Desk.remove(edit self, id: Int) -> Line? {
+  claim @crate == (old @crate).filter(line => line.id != id)
+  claim result == (old @crate).first_where(line => line.id == id)
+
   @crate.remove(try @crate.find_where(line => line.id == id))
 }
 
@@ -33,8 +54,19 @@ pub fn Desk.portions(self, today: Date) -> List<Portion> { @ledger.books(today).
 // which another tab or a new day may have changed.
 pub fn Desk.finish(edit self, shown: [Portion], signed_by: Str, today: Date) -> Int {
   claim if fails { identical(self, old self) }
+  claim succeeds
+    == ((old self).portions(today) == shown
+      and not signed_by.is_blank()
+      and any it in shown { it.bin() != :stays })
   claim if succeeds {
-    @crate.is_empty() and @ledger.requests.last() is some(filed) and filed.portions == shown
+    @crate.is_empty()
+      and @ledger.requests.last() is some(filed)
+      and filed.portions == shown
+      and filed.lines == old @crate
+      and filed.number == result
+      and filed.date == today
+      and filed.signed_by == signed_by.trim()
+      and @ledger.requests == old @ledger.requests + [filed]
   }
 
   if @portions(today) != shown { fail Refusal.out_of_date }
@@ -50,6 +82,20 @@ pub fn can_reopen(request: Request, today: Date) -> Bool { request.date == today
 
 // Withdraws a request, and puts its lines back in the crate. Returns false if it's too late.
 pub fn Desk.reopen(edit self, number: Int, today: Date) -> Bool {
+  claim result == any it in old @ledger.requests { it.number == number and it.date == today }
+  claim if not result { identical(self, old self) }
+  claim if result {
+    @ledger.requests == (old @ledger.requests).filter(it => it.number != number)
+  }
+
+  // The crate keeps its own lines, and gains exactly the goods of that return.
+  claim every at, line in old @crate { @crate.get(at) == line }
+  claim every it in old @ledger.requests {
+    if result and it.number == number {
+      goods_in(@crate) == goods_in(old @crate) + goods_in(it.lines)
+    }
+  }
+
   request = @ledger.request(number) else return false
   if not can_reopen(request, today) { return false }
   @ledger.withdraw(number)

@@ -50,6 +50,17 @@ test "reopening one of the day's returns leaves the others as they were" {
   expect desk.ledger.requests == others
 }
 
+test "reopening puts a return's goods after what's already in the crate" {
+  // Two of these twelve stay at the pharmacy, and they come back to the crate too.
+  var desk = desk_with(12)
+  opened = Goods { ..sound(2), seal: :opened }
+  desk.add(opened)
+  number = sign(edit desk)
+  desk.add(sound(1))
+  expect desk.reopen(number, today)
+  expect desk.crate.map(line => line.goods) == [sound(1), sound(12), opened]
+}
+
 type Few = Int where 0 <= it <= 6
 type Step = add(Few, Seal) | remove(Few) | finish | reopen(Few)
 
