@@ -2,6 +2,7 @@
 import time { Date, YearMonth }
 import ./batches { Batch }
 import ./products { Quantity }
+import ./published
 
 pub type Cents = Int
 
@@ -16,7 +17,11 @@ pub data Delivery {
   paid: u32,
 }
 
-pub fn Delivery.packs(self) -> Size { @quantity.in_packs(@batch.product) }
+pub fn Delivery.packs(self) -> Size {
+  claim result == published.packs_in(@quantity, @batch.product)
+
+  @quantity.in_packs(@batch.product)
+}
 
 pub table Seal | label: Str {
   intact       | "Intact"
@@ -35,7 +40,11 @@ pub table History | label: Str {
 // Packs of one batch that are all in the same condition.
 pub data Goods { batch: Batch, expiry: YearMonth, quantity: Quantity, seal: Seal, history: History }
 
-pub fn Goods.packs(self) -> Size { @quantity.in_packs(@batch.product) }
+pub fn Goods.packs(self) -> Size {
+  claim result == published.packs_in(@quantity, @batch.product)
+
+  @quantity.in_packs(@batch.product)
+}
 
 pub fn Goods.could_be_from(self, delivery: Delivery, today: Date) -> Bool {
   delivery.batch == @batch and delivery.expiry == @expiry and delivery.date <= today

@@ -5,6 +5,7 @@ import ./goods { Delivery, Goods, Line }
 import ./policy { Grade }
 import ./portions { Portion, Source, packs_from }
 import ./promises { drawn, is_justified, is_same_stock, packs_entered, packs_of_line }
+import ./published
 
 // All that a crate is judged against. `earlier` has what has already been sent back.
 pub data Books {
@@ -33,7 +34,7 @@ pub spec fn Books.spare(self, delivery: Delivery, taken: [Portion]) -> Int {
 
 spec fn Books.accepts(self, delivery: Delivery, goods: Goods, grade: Grade) -> Bool {
   is_same_stock(goods, delivery, @today)
-    and policy.rate(goods, grade, delivery.date, @today) is not none
+    and published.percent(goods, grade, delivery.date, @today) is not none
 }
 
 // Packs go unmatched only if no delivery that would accept them has any to spare.

@@ -2,12 +2,14 @@
 import time { Date }
 import ./batches { Recall }
 import ./goods { Delivery }
-import ./policy
 import ./portions { Bin, Portion }
 import ./promises { is_justified }
+import ./published
 
 // A cold box has to leave room for its ice packs.
 pub fn capacity(bin: Bin) -> Size {
+  claim result == published.box_size(bin)
+
   if bin == :cold { 16 } else { 48 }
 }
 
@@ -17,7 +19,7 @@ pub data Item { portion: Portion, packs: Size }
 pub type Carton { pub readonly bin: Bin, pub readonly items: List<Item>, pub readonly packs: Size }
   claim @bin != :stays
   claim every item in @items { item.portion.bin() == @bin }
-  claim @packs == @items.sum(item => item.packs) and @packs <= capacity(@bin)
+  claim @packs == @items.sum(item => item.packs) and @packs <= published.box_size(@bin)
 
 spec fn packs_boxed(cartons: [Carton], portion: Portion) -> Int {
   cartons.sum(carton => carton.items.sum(it => if it.portion == portion { it.packs } else { 0 }))
@@ -84,8 +86,8 @@ pub proof fn unfit_packs_are_kept_apart(
         or any it in carton.items { it.portion.grade == :resalable }
       every item in carton.items {
         goods = item.portion.line.goods
-        (not is_resold or policy.is_safe_to_sell(goods, recalls, today))
-          and (carton.bin == :recall) == policy.is_recalled(goods, recalls)
+        (not is_resold or published.is_safe_to_sell(goods, recalls, today))
+          and (carton.bin == :recall) == published.is_recalled(goods, recalls)
       }
     }
   }

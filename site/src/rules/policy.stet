@@ -3,6 +3,7 @@ import time { Date }
 import ./batches { Recall }
 import ./goods { Goods, History }
 import ./products { Climate }
+import ./published
 
 pub type Percent = Int where 0 <= it <= 100
 
@@ -18,8 +19,9 @@ pub type Grade = recalled | unsealed | expired | badly_stored | short_dated | re
 
 // Where several things are wrong with a pack, the first one here decides.
 pub fn grade(goods: Goods, recalls: [Recall], today: Date) -> Grade {
-  claim (result == :recalled) == is_recalled(goods, recalls)
-  claim if result == :resalable { is_safe_to_sell(goods, recalls, today) }
+  claim result == published.grade(goods, recalls, today)
+  claim (result == :recalled) == published.is_recalled(goods, recalls)
+  claim if result == :resalable { published.is_safe_to_sell(goods, recalls, today) }
 
   if recalls.any(recall => recall.covers(goods.batch)) { return :recalled }
   if goods.seal != :intact { return :unsealed }
@@ -38,27 +40,11 @@ table was_stored_well(needed: Climate, history: History) -> Bool {
   _       | _       => false
 }
 
-// The spec functions call none of the code, so that one slip can't change both.
-pub spec fn is_recalled(goods: Goods, recalls: [Recall]) -> Bool {
-  any recall in recalls {
-    recall.product == goods.batch.product and recall.first <= goods.batch.serial <= recall.last
-  }
-}
-
-pub spec fn is_safe_to_sell(goods: Goods, recalls: [Recall], today: Date) -> Bool {
-  expiry = goods.expiry
-  is_in_date =
-    expiry.year > today.year or (expiry.year == today.year and expiry.month >= today.month)
-  needed: History = if goods.batch.product.climate == :fridge { :fridge } else { :room }
-  not is_recalled(goods, recalls)
-    and is_in_date
-    and goods.seal == :intact
-    and goods.history == needed
-}
-
 // The share of the price paid that's credited for packs that were delivered on that date. It's none
 // if the wholesaler won't take them back, and 0 if it takes them only to destroy them.
 pub fn rate(goods: Goods, grade: Grade, delivered: Date, today: Date) -> Percent? {
+  claim result == published.percent(goods, grade, delivered, today)
+
   match grade {
     :recalled => 100
     :expired => if time.days_between(goods.expiry.last_day(), today) <= expired_days {

@@ -3,6 +3,7 @@ import ./goods { Cents, Delivery, Line }
 import ./policy { Grade, Percent }
 import ./products { Climate }
 import ./promises
+import ./published
 
 pub data Source { delivery: Delivery, percent: Percent }
 
@@ -24,6 +25,8 @@ table bin_for(grade: Grade, is_matched: Bool, climate: Climate) -> Bin {
 }
 
 pub fn Portion.bin(self) -> Bin {
+  claim result == published.bin(self)
+
   bin_for(@grade, @source is not none, @line.goods.batch.product.climate)
 }
 

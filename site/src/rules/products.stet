@@ -30,3 +30,9 @@ pub fn Quantity.in_packs(self, product: Product) -> Size {
 expect Quantity { cases: 2, loose: 5 }.in_packs(:amoxicillin) == 29
 expect Quantity { cases: 2, loose: 5 }.in_packs(:insulin) == 13
 expect Quantity { cases: 99, loose: 999 }.in_packs(:omeprazole) == 3375
+
+// The claims take the catalog as given, and saved deliveries are counted in its cases.
+expect Product.all.map(it => "{it.code} {it.packs_per_case}").join(", ")
+  == "AMX 12, APX 6, ATV 24, INS 4, LAT 10, LOS 12, MET 20, OME 24, SAL 10, SER 16"
+
+expect Product.all.filter(it => it.climate == :fridge) == [:insulin, :latanoprost]

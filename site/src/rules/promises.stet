@@ -1,9 +1,10 @@
-// The words that the claims about matching are written in. None of this runs.
+// The words that the claims about matching are written in. They only run when a saved ledger is
+// read, to check it.
 import time { Date }
 import ./batches { Recall }
 import ./goods { Delivery, Goods, Line }
-import ./policy
 import ./portions { Portion }
+import ./published
 
 // How many packs these portions take from the delivery.
 pub spec fn drawn(portions: [Portion], delivery: Delivery) -> Int {
@@ -37,9 +38,9 @@ pub spec fn is_justified(
   today: Date,
 ) -> Bool {
   goods = portion.line.goods
-  if portion.grade != policy.grade(goods, recalls, today) { return false }
+  if portion.grade != published.grade(goods, recalls, today) { return false }
   source = portion.source else return true
   deliveries.has(source.delivery)
     and is_same_stock(goods, source.delivery, today)
-    and policy.rate(goods, portion.grade, source.delivery.date, today) == source.percent
+    and published.percent(goods, portion.grade, source.delivery.date, today) == source.percent
 }

@@ -1,0 +1,77 @@
+// The terms as README.md gives them, for the claims to hold the code to. Their numbers are written
+// out again on purpose, and nothing here calls the code, so that one slip can't change both.
+import time { Date }
+import ./batches { Recall }
+import ./goods { Goods }
+import ./policy { Grade }
+import ./portions { Bin, Portion }
+import ./products { Product, Quantity }
+
+pub spec fn packs_in(quantity: Quantity, product: Product) -> Int {
+  quantity.cases * product.packs_per_case + quantity.loose
+}
+
+pub spec fn is_recalled(goods: Goods, recalls: [Recall]) -> Bool {
+  any recall in recalls {
+    recall.product == goods.batch.product and recall.first <= goods.batch.serial <= recall.last
+  }
+}
+
+spec fn is_expired(goods: Goods, today: Date) -> Bool {
+  expiry = goods.expiry
+  expiry.year < today.year or (expiry.year == today.year and expiry.month < today.month)
+}
+
+spec fn needs_fridge(goods: Goods) -> Bool { goods.batch.product.climate == :fridge }
+
+spec fn was_stored_well(goods: Goods) -> Bool {
+  if needs_fridge(goods) { goods.history == :fridge } else { goods.history == :room }
+}
+
+pub spec fn is_safe_to_sell(goods: Goods, recalls: [Recall], today: Date) -> Bool {
+  not is_recalled(goods, recalls)
+    and not is_expired(goods, today)
+    and goods.seal == :intact
+    and was_stored_well(goods)
+}
+
+pub spec fn grade(goods: Goods, recalls: [Recall], today: Date) -> Grade {
+  if is_recalled(goods, recalls) { return :recalled }
+  if goods.seal is :opened | :damaged { return :unsealed }
+  if is_expired(goods, today) { return :expired }
+  if not was_stored_well(goods) { return :badly_stored }
+  expires_soon = goods.expiry.year * 12 + goods.expiry.month <= today.year * 12 + today.month + 5
+  if expires_soon { :short_dated } else { :resalable }
+}
+
+// The share of the price paid, or none if a delivery of that date can't be matched.
+pub spec fn percent(goods: Goods, graded: Grade, delivered: Date, today: Date) -> Int? {
+  days_held = today.day_number() - delivered.day_number()
+  days_expired = today.day_number() - goods.expiry.last_day().day_number()
+  match graded {
+    :recalled => 100
+    :expired if days_expired <= 90 => 50
+    :unsealed | :expired | :badly_stored => 0
+    :resalable if needs_fridge(goods) => if days_held <= 5 { 100 } else { none }
+    :resalable if days_held <= 14 => 100
+    :resalable if days_held <= 60 => 85
+    :resalable | :short_dated => none
+  }
+}
+
+pub spec fn bin(portion: Portion) -> Bin {
+  match portion.grade {
+    :recalled => :recall
+    :unsealed | :expired | :badly_stored => :disposal
+    :resalable if portion.source is not none => if needs_fridge(portion.line.goods) {
+      :cold
+    } else {
+      :restock
+    }
+    :resalable | :short_dated => :stays
+  }
+}
+
+pub spec fn box_size(kind: Bin) -> Int {
+  if kind == :cold { 16 } else { 48 }
+}
