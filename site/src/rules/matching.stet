@@ -37,10 +37,21 @@ spec fn Books.accepts(self, delivery: Delivery, goods: Goods, grade: Grade) -> B
     and published.percent(goods, grade, delivery.date, @today) is not none
 }
 
-// Packs go unmatched only if no delivery that would accept them has any to spare.
+// The delivery would accept the portion's packs, but they went unmatched, or to one that comes
+// after it in the terms' order.
+spec fn Books.is_passed_over(self, delivery: Delivery, portion: Portion) -> Bool {
+  @accepts(delivery, portion.line.goods, portion.grade)
+    and if portion.source is some(source) {
+      published.comes_before(delivery, source.delivery, portion.grade)
+    } else {
+      true
+    }
+}
+
+// A delivery is passed over only if it has no packs to spare.
 pub spec fn Books.misses_no_match(self, portion: Portion, taken: [Portion]) -> Bool {
-  portion.source is not none or every it in @deliveries {
-    if @accepts(it, portion.line.goods, portion.grade) { @spare(it, taken) == 0 }
+  every it in @deliveries {
+    if @is_passed_over(it, portion) { @spare(it, taken) == 0 }
   }
 }
 
@@ -48,6 +59,7 @@ pub fn Books.assess(self, lines: [Line]) -> List<Portion> {
   claim every it: Delivery { drawn(result, it) <= @spare(it, []) }
   claim every it in result { is_justified(it, @deliveries, @recalls, @today) }
   claim every it in result { @misses_no_match(it, result) }
+  claim every it in result { lines.has(it.line) and it.packs > 0 }
   claim every id: Int { packs_of_line(result, id) == packs_entered(lines, id) }
 
   // Packs that earn nothing go last, so that they don't use up a delivery that others could claim.
@@ -78,6 +90,7 @@ fn Books.match_line(self, line: Line, taken: [Portion]) -> List<Portion> {
   claim every it: Delivery { drawn(result, it) <= @spare(it, taken) }
   claim every it in result { is_justified(it, @deliveries, @recalls, @today) }
   claim every it in result { @misses_no_match(it, taken + result) }
+  claim every it in result { it.line == line and it.packs > 0 }
   claim every id: Int {
     packs_of_line(result, id) == if line.id == id { entered } else { 0 }
   }
@@ -89,7 +102,7 @@ fn Books.match_line(self, line: Line, taken: [Portion]) -> List<Portion> {
   for at, delivery in candidates {
     // Each step takes at most what its delivery still has, which is why none is overdrawn.
     invariant every it: Delivery { drawn(portions, it) <= @spare(it, taken) }
-    invariant every it in portions { it.source is not none }
+    invariant every it in portions { @misses_no_match(it, taken + portions) }
     invariant every id: Int {
       packs_of_line(portions, id) == if line.id == id { entered - unmatched } else { 0 }
     }
@@ -118,6 +131,12 @@ fn Books.candidates(self, goods: Goods, grade: Grade) -> List<Delivery> {
   claim every it in result { @deliveries.has(it) and is_same_stock(goods, it, @today) }
   claim every it in @deliveries {
     if is_same_stock(goods, it, @today) { result.has(it) }
+  }
+
+  claim every later in 0..result.size {
+    every earlier in 0..later {
+      not published.comes_before(result[later], result[earlier], grade)
+    }
   }
 
   direction = if grade == :resalable { -1 } else { 1 }

@@ -2,7 +2,7 @@
 // out again on purpose, and nothing here calls the code, so that one slip can't change both.
 import time { Date }
 import ./batches { Recall }
-import ./goods { Goods }
+import ./goods { Delivery, Goods }
 import ./policy { Grade }
 import ./portions { Bin, Portion }
 import ./products { Product, Quantity }
@@ -74,4 +74,11 @@ pub spec fn bin(portion: Portion) -> Bin {
 
 pub spec fn box_size(kind: Bin) -> Int {
   if kind == :cold { 16 } else { 48 }
+}
+
+// Resalable packs take the newest delivery first, and the rest the oldest. Of two deliveries on one
+// day, the lower invoice comes first.
+pub spec fn comes_before(one: Delivery, other: Delivery, graded: Grade) -> Bool {
+  if one.date == other.date { return one.invoice < other.invoice }
+  if graded == :resalable { one.date > other.date } else { one.date < other.date }
 }
