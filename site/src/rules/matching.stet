@@ -55,10 +55,23 @@ pub spec fn Books.misses_no_match(self, portion: Portion, taken: [Portion]) -> B
   }
 }
 
+// If these packs missed a delivery that would have paid for them, none of that delivery went to
+// packs that earn nothing.
+pub spec fn Books.is_not_crowded_out(self, portion: Portion, taken: [Portion]) -> Bool {
+  every other in taken {
+    if other.source is some(source)
+        and source.percent == 0
+        and @is_passed_over(source.delivery, portion) {
+      published.percent(portion.line.goods, portion.grade, source.delivery.date, @today) == 0
+    }
+  }
+}
+
 pub fn Books.assess(self, lines: [Line]) -> List<Portion> {
   claim every it: Delivery { drawn(result, it) <= @spare(it, []) }
   claim every it in result { is_justified(it, @deliveries, @recalls, @today) }
   claim every it in result { @misses_no_match(it, result) }
+  claim every it in result { @is_not_crowded_out(it, result) }
   claim every it in result { lines.has(it.line) and it.packs > 0 }
   claim every id: Int { packs_of_line(result, id) == packs_entered(lines, id) }
 
@@ -69,6 +82,8 @@ pub fn Books.assess(self, lines: [Line]) -> List<Portion> {
     invariant every it: Delivery { drawn(portions, it) <= @spare(it, []) }
     invariant every it in portions { is_justified(it, @deliveries, @recalls, @today) }
     invariant every it in portions { @misses_no_match(it, portions) }
+    invariant every it in portions { @is_not_crowded_out(it, portions) }
+    invariant every it in portions { ordered[..at].has(it.line) }
     invariant every id: Int {
       packs_of_line(portions, id) == packs_entered(ordered[..at], id)
     }
@@ -80,6 +95,8 @@ pub fn Books.assess(self, lines: [Line]) -> List<Portion> {
 }
 
 fn Books.can_earn(self, goods: Goods) -> Bool {
+  claim result == published.can_earn(goods, published.grade(goods, @recalls, @today), @today)
+
   grade = policy.grade(goods, @recalls, @today)
   (policy.rate(goods, grade, @today, @today) else 0) > 0
 }

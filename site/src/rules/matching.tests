@@ -42,6 +42,14 @@ test "opened packs don't take a delivery from sealed ones that were entered afte
     == [(8, 3, :restock, 3200), (2, 3, :disposal, 0), (3, none, :disposal, 0)]
 }
 
+test "opened packs don't take a delivery from sealed ones that have lately expired" {
+  expiry = YearMonth { year: 2027, month: 2 }
+  sealed = Goods { ..sound(8), expiry }
+  opened = Goods { ..sound(5), expiry, seal: :opened }
+  expect outcome(books_of([Delivery { ..delivered(300, 10), expiry }]), [opened, sealed])
+    == [(8, 300, :disposal, 1600), (2, 300, :disposal, 0), (3, none, :disposal, 0)]
+}
+
 test "recalled packs all go back, but only those that were delivered are credited" {
   books = Books {
     ..books_of([delivered(3, 2), delivered(300, 4, paid: 100)]),

@@ -59,6 +59,11 @@ pub spec fn percent(goods: Goods, graded: Grade, delivered: Date, today: Date) -
   }
 }
 
+// Whether the packs earn anything, given a delivery that can be matched.
+pub spec fn can_earn(goods: Goods, graded: Grade, today: Date) -> Bool {
+  percent(goods, graded, today, today) is some(share) and share > 0
+}
+
 pub spec fn bin(portion: Portion) -> Bin {
   match portion.grade {
     :recalled => :recall
