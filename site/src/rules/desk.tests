@@ -61,6 +61,31 @@ test "reopening puts a return's goods after what's already in the crate" {
   expect desk.crate.map(line => line.goods) == [sound(1), sound(12), opened]
 }
 
+test "a saved desk is read back, unless it breaks a rule" {
+  var desk = desk_with(7)
+  _ = sign(edit desk)
+  desk.add(sound(3))
+  _ = sign(edit desk)
+  desk.add(sound(1))
+  desk.add(sound(2))
+  text = json.encode(desk)
+  expect json.try_decode<Desk>(text) == desk
+
+  // Each of these breaks just one of the claims on Desk and Ledger.
+  damaged = each(
+    text.replace(`"loose":3`, `"loose":4`).replace(`"packs":3`, `"packs":4`),
+    text.replace(`"paid":400},"percent"`, `"paid":999},"percent"`),
+    text.replace(`"percent":100`, `"percent":85`),
+    text.replace(`"seal":"intact"`, `"seal":"opened"`),
+    text.replace(`"packs":7`, `"packs":6`),
+    text.replace(`"number":1042`, `"number":1041`),
+    text.replace(`"next_number":1043`, `"next_number":1042`),
+    text.replace(`"id":4`, `"id":3`),
+    text.replace(`"next_id":5`, `"next_id":4`),
+  )
+  expect json.try_decode<Desk>(damaged) is none
+}
+
 type Few = Int where 0 <= it <= 6
 type Step = add(Few, Seal) | remove(Few) | finish | reopen(Few)
 

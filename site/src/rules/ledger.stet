@@ -5,7 +5,7 @@ import ./batches { Recall }
 import ./goods { Delivery, Line }
 import ./matching { Books }
 import ./portions { Portion }
-import ./promises { drawn, is_justified }
+import ./promises { drawn, is_justified, packs_entered, packs_of_line }
 
 const first_number = 1041
 
@@ -33,6 +33,9 @@ pub type Ledger {
   claim every request in @requests {
     every it in request.portions { is_justified(it, @deliveries, @recalls, request.date) }
   }
+  // A return's lines, which reopening gives back, are exactly the packs that it decided on.
+  // allow(slow-guard): A crate is entered by hand.
+  claim every request in @requests { accounts_for_its_lines(request) }
   // No two returns have the same number, and none has a number that's still to be given out.
   // allow(slow-guard): A pharmacy makes a few returns a week.
   claim every later in 0..@requests.size {
@@ -48,6 +51,13 @@ pub Ledger is Json
 
 spec fn returned(requests: [Request], delivery: Delivery) -> Int {
   requests.sum(request => drawn(request.portions, delivery))
+}
+
+spec fn accounts_for_its_lines(request: Request) -> Bool {
+  are_its_own = every it in request.portions { request.lines.has(it.line) }
+  are_its_own and every line in request.lines {
+    packs_of_line(request.portions, line.id) == packs_entered(request.lines, line.id)
+  }
 }
 
 pub fn Ledger.new(deliveries: [Delivery], recalls: [Recall]) -> Ledger {
