@@ -39,6 +39,7 @@ pub fn Source.credit_per_pack(self) -> Cents {
 }
 
 pub fn Portion.credit(self) -> Cents {
+  claim result == published.credit(self)
   claim if @source is some(source) {
     result == @packs * source.credit_per_pack()
   } else {
@@ -64,4 +65,8 @@ pub fn packs_from(portions: [Portion], delivery: Delivery) -> Int {
 
 pub fn total_packs(portions: [Portion]) -> Int { portions.sum(portion => portion.packs) }
 
-pub fn total_credit(portions: [Portion]) -> Cents { portions.sum(portion => portion.credit()) }
+pub fn total_credit(portions: [Portion]) -> Cents {
+  claim result == portions.sum(it => published.credit(it))
+
+  portions.sum(portion => portion.credit())
+}

@@ -64,6 +64,13 @@ pub spec fn can_earn(goods: Goods, graded: Grade, today: Date) -> Bool {
   percent(goods, graded, today, today) is some(share) and share > 0
 }
 
+// It's rounded to the nearest cent for each pack, and half a cent rounds up.
+pub spec fn credit(portion: Portion) -> Int {
+  source = portion.source else return 0
+  hundredths = source.delivery.paid * source.percent
+  portion.packs * (hundredths / 100 + if hundredths % 100 >= 50 { 1 } else { 0 })
+}
+
 pub spec fn bin(portion: Portion) -> Bin {
   match portion.grade {
     :recalled => :recall
