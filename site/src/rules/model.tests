@@ -1,0 +1,236 @@
+// A slow, plain desk that handles one pack at a time, to compare the real one with. It's written
+// from the terms in README.md, and calls neither the rules nor their claims' spec functions.
+import json
+import sim
+import time { Date, YearMonth }
+import ./batches { Batch }
+import ./desk { Desk }
+import ./goods { Delivery, Goods, History, Seal }
+import ./ledger { Ledger }
+import ./portions { Bin, Portion, total_credit }
+import ./products { Product, Quantity }
+import ./samples { delivered, recall_of, today }
+
+// The day after `today`, aging stock is short-dated, expiring stock has expired, and expired stock
+// stops earning.
+table Stock | product: Product | case_size: Int | year: Int | month: Int {
+  lasting   | :apixaban        | 6              | 2030      | 6
+  chilled   | :insulin         | 4              | 2030      | 6
+  recalled  | :losartan        | 12             | 2027      | 9
+  aging     | :apixaban        | 6              | 2027      | 9
+  expiring  | :apixaban        | 6              | 2027      | 3
+  expired   | :apixaban        | 6              | 2026      | 12
+}
+
+fn Stock.batch(self) -> Batch { Batch { product: @product, serial: 1 } }
+
+fn Stock.expiry(self) -> YearMonth { YearMonth { year: @year, month: @month } }
+
+data Entry { stock: Stock, quantity: Quantity, seal: Seal, history: History }
+
+fn Entry.goods(self) -> Goods {
+  Goods {
+    batch: @stock.batch(),
+    expiry: @stock.expiry(),
+    quantity: @quantity,
+    seal: @seal,
+    history: @history,
+  }
+}
+
+// A pack that was delivered, and what's decided about one in the crate.
+data Pack { stock: Stock, invoice: Int, date: Date, paid: Int }
+data Decision { matched: Pack?, bin: Bin, credit: Int }
+data Return { number: Int, date: Date, entries: List<Entry>, decisions: List<Decision> }
+
+data Model {
+  date: Date = today,
+  unreturned: List<Pack> = [],
+  crate: List<Entry> = [],
+  returns: List<Return> = [],
+  next_number: Int = 1041,
+}
+
+// The table of terms, a row to a line: where a pack goes, and the percent that it earns.
+fn terms(entry: Entry, days_held: Int, date: Date) -> (Bin, Int) {
+  last_day = entry.stock.expiry().last_day()
+  sixth_month = date.year_month().plus_months(6) else panic("that's a month")
+  is_chilled = entry.stock == :chilled
+
+  if entry.stock == :recalled { return (:recall, 100) }
+  if entry.seal != :intact { return (:disposal, 0) }
+  if time.days_between(last_day, date) > 90 { return (:disposal, 0) }
+  if date > last_day { return (:disposal, 50) }
+  if entry.history != proper_history(entry.stock) { return (:disposal, 0) }
+  if last_day < sixth_month.last_day() { return (:stays, 0) }
+  if is_chilled and days_held <= 5 { return (:cold, 100) }
+  if not is_chilled and days_held <= 14 { return (:restock, 100) }
+  if not is_chilled and days_held <= 60 { return (:restock, 85) }
+  (:stays, 0)
+}
+
+fn proper_history(stock: Stock) -> History {
+  if stock == :chilled { :fridge } else { :room }
+}
+
+// Matches one of the entry's packs, and takes its match out of `unreturned`.
+fn decide(edit unreturned: List<Pack>, entry: Entry, date: Date) -> Decision {
+  (best_bin, _) = terms(entry, 0, date)
+  is_resalable = best_bin is :restock | :cold
+  unreturned.sort_by(pack => {
+    age = time.days_between(pack.date, date)
+    (if is_resalable { age } else { -age }, pack.invoice)
+  })
+
+  for at in 0..unreturned.size {
+    (bin, percent) = terms(entry, time.days_between(unreturned[at].date, date), date)
+    if unreturned[at].stock == entry.stock and bin != :stays {
+      pack = unreturned.remove(at)
+      return Decision { matched: pack, bin, credit: (pack.paid * percent + 50) / 100 }
+    }
+  }
+
+  Decision { matched: none, bin: if is_resalable { :stays } else { best_bin }, credit: 0 }
+}
+
+fn Model.decisions(self) -> List<Decision> {
+  earning = @crate.filter(entry => terms(entry, 0, @date).1 > 0)
+  others = @crate.filter(entry => terms(entry, 0, @date).1 == 0)
+  var unreturned = copy @unreturned, found = List<Decision>()
+  for entry in earning + others {
+    for _ in 0..entry.quantity.cases * entry.stock.case_size + entry.quantity.loose {
+      found.push(decide(edit unreturned, entry, @date))
+    }
+  }
+
+  found
+}
+
+fn Model.finish(edit self) -> Int? {
+  decisions = @decisions()
+  if decisions.all(it => it.bin == :stays) { return none }
+  for pack in decisions.filter_map(it => it.matched) {
+    _ = @unreturned.remove(@unreturned.find(pack) else panic("it was matched"))
+  }
+
+  @returns.push(Return { number: @next_number, date: @date, entries: @crate, decisions })
+  @crate.clear()
+  @next_number += 1
+  @next_number - 1
+}
+
+fn Model.reopen(edit self, number: Int) -> Bool {
+  at = @returns.find_where(it => it.number == number and it.date == @date) else return false
+  reopened = @returns.remove(at)
+  @crate.extend(reopened.entries)
+  @unreturned.append(reopened.decisions.filter_map(it => it.matched))
+  true
+}
+
+// Each pack's invoice, bin and credit are the same in both.
+fn agree(portions: [Portion], decisions: [Decision]) {
+  actual = portions.flat_map(
+    it => List.filled(it.packs, (it.source?.delivery.invoice, it.bin(), it.credit() / it.packs))
+  )
+  expect actual == decisions.map(it => (it.matched?.invoice, it.bin, it.credit))
+  expect total_credit(portions) == decisions.sum(it => it.credit)
+}
+
+fn compare(real: Desk, model: Model) {
+  expect real.crate.map(line => line.goods) == model.crate.map(entry => entry.goods())
+  agree(real.portions(model.date), model.decisions())
+  expect real.ledger.requests.map(it => it.number) == model.returns.map(it => it.number)
+  for at, request in real.ledger.requests { agree(request.portions, model.returns[at].decisions) }
+}
+
+fn any_quantity() -> Quantity {
+  Quantity { cases: sim.one_of([0, 0, 0, 1]), loose: 1 + Sim.below(5) }
+}
+
+// Most entries are sound, since the windows only matter for those.
+fn any_entry(stocks: [Stock]) -> Entry {
+  stock = sim.one_of(stocks)
+  Entry {
+    stock,
+    quantity: any_quantity(),
+    seal: if Sim.below(2) == 0 { :intact } else { sim.one_of(Seal.all) },
+    history: if Sim.below(3) < 2 { proper_history(stock) } else { sim.one_of(History.all) },
+  }
+}
+
+type Step = add | correct | remove | finish | reopen | wait
+
+const steps: List<Step> = [
+  :add, :add, :add, :add, :add, :correct, :remove, :finish, :finish, :reopen, :reopen, :wait,
+]
+
+fn take_a_step(edit real: Desk, edit model: Model, stocks: [Stock]) {
+  match sim.one_of(steps) {
+    :add => {
+      entry = any_entry(stocks)
+      real.add(entry.goods())
+      model.crate.push(entry)
+    }
+    :correct | :remove if model.crate.is_empty() => {}
+    :correct => {
+      at = Sim.below(model.crate.size)
+      model.crate[at] = any_entry(stocks)
+      real.correct(real.crate[at].id, model.crate[at].goods())
+    }
+    :remove => {
+      at = Sim.below(model.crate.size)
+      expect real.remove(real.crate[at].id)?.goods == model.crate.remove(at).goods()
+    }
+    :finish => {
+      number = some(
+        real.finish(real.portions(model.date), "Ada", model.date)
+      ) catch :nothing_to_send {
+        none
+      }
+
+      expect number == model.finish()
+    }
+    :reopen => {
+      number = model.next_number - Sim.below(4)
+      expect real.reopen(number, model.date) == model.reopen(number)
+    }
+    :wait =>
+      model.date = model.date.plus_days(sim.one_of([1, 1, 9, 45])) else panic("that's a date")
+  }
+}
+
+// With just two kinds of stock in a run, lines often compete for a delivery.
+test "the desk agrees with one that counts a pack at a time" (first: Stock, second: Stock) {
+  set_time_limit(120s)
+  var deliveries = List<Delivery>(), model = Model {}
+  for invoice in [4, 1, 6, 3, 2, 5] {
+    stock = sim.one_of([first, second])
+    age = sim.one_of([0, 5, 6, 14, 15, 60, 61, 300])
+    (quantity, paid) = (any_quantity(), u32(Sim.below(1000)))
+    delivery = Delivery {
+      ..delivered(age, 0),
+      invoice,
+      batch: stock.batch(),
+      expiry: stock.expiry(),
+      quantity,
+      paid,
+    }
+
+    model.unreturned.grow_by(quantity.cases * stock.case_size + quantity.loose, Pack {
+      stock,
+      invoice,
+      date: delivery.date,
+      paid,
+    })
+
+    deliveries.push(delivery)
+  }
+
+  var real = Desk(Ledger(deliveries, [recall_of(Stock.recalled.batch())]))
+  for _ in 0..25 {
+    take_a_step(edit real, edit model, [first, second])
+    compare(real, model)
+  }
+
+  expect json.try_decode<Desk>(json.encode(real)) == real
+}
