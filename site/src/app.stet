@@ -1,6 +1,7 @@
 import calls { CallError }
 import widgets/dialog
 import ./layout { Layout }
+import ./rules/ledger { Ledger }
 import ./screens/crate
 import ./screens/deliveries
 import ./screens/request
@@ -9,8 +10,10 @@ import ./screens/review
 import ./screens/terms
 import ./state
 
-// Nothing erases the returns without asking.
+// Starting over and reopening both ask first, and only reopening withdraws a return.
 claim before state.start_over() { dialog.confirm returned true }
+claim before state.reopen(_) { dialog.confirm returned true }
+claim never uses Ledger.withdraw except [state.reopen]
 
 view NotFound(error: CallError) at else in Layout {
   <title>"Not found"</title>

@@ -1,4 +1,4 @@
-import test_tabs { css, open_tab, wait }
+import test_tabs { css, open_blank_tab, open_tab, wait }
 import ../screens/steps { add_packs, open_sample, sign }
 
 with test_tabs
@@ -56,4 +56,24 @@ test "a return is refused if the crate changed without this tab hearing of it" {
     "The date or the crate has just changed. Check the return again, and tick the box."
   )
   expect tab.texts(css(".due dd")) == ["$524.09"]
+}
+
+test "a return that's signed before midnight can't be finished after it at the old credit" {
+  set_time_limit(120s)
+
+  // The tests begin at 23:00 there, and the latanoprost's window closes 25 hours later.
+  tab = open_blank_tab()
+  tab.set_time_zone("Pacific/Honolulu")
+  wait(30s)
+  tab.visit("/")
+  add_packs(tab, "LAT-0712", 1, history: "Fridge, 2–8 °C")
+  add_packs(tab, "SER-5120", 1)
+  sign(tab)
+
+  // The page looks at the clock once a minute, and hasn't yet seen the new day.
+  wait(25h - 20s)
+  expect tab.texts(css(".due dd")) == ["$15.69"]
+  tab.click("Finish and make labels")
+  expect tab.address() == "/review" and tab.texts(css(".due dd")) == ["$3.29"]
+  expect not tab.is_checked("The packs are as described above.")
 }

@@ -1,5 +1,5 @@
 import json
-import test_tabs { css, open_tab }
+import test_tabs { css, open_blank_tab, open_tab, wait }
 import time
 import ./steps { add_packs, finish, open_sample }
 import ../demo
@@ -34,6 +34,44 @@ test "reopening asks first, and then puts everything back in the crate" {
   expect tab.count(css(".line")) == 8 and tab.texts(css(".total")) == ["$524.09"]
   tab.back()
   expect tab.is_visible("There's no return R-1043")
+}
+
+test "reopening the first of the day's returns keeps the second, and what's in the crate" {
+  tab = open_tab("/")
+  add_packs(tab, "SER-5120", 2)
+  finish(tab)
+  other = open_tab("/")
+  add_packs(other, "SER-5120", 3)
+  finish(other)
+  other.click("Crate")
+
+  // The other tab adds its line while this one is asking.
+  tab.click("Reopen")
+  add_packs(other, "OME-7731", 1)
+  tab.click("Reopen it")
+  expect tab.texts(css(".line .batch")) == ["SER-5120", "OME-7731"]
+  expect tab.texts(css(".portion .credit")) == ["$6.58", "$2.95"]
+  tab.visit("/returns")
+  expect tab.texts(css("tbody a")) == ["R-1044", "R-1042", "R-1041"]
+  expect tab.texts(css("tbody td"))[2..6] == ["Ada", "1", "3", "$9.87"]
+}
+
+test "a return can't be reopened after the pharmacy's midnight, even if the page asked before" {
+  // The tests begin just after 09:00 UTC, which is 23:00 there.
+  tab = open_blank_tab()
+  tab.set_time_zone("Pacific/Honolulu")
+  wait(30s)
+  tab.visit("/")
+  add_packs(tab, "SER-5120", 2)
+  finish(tab)
+  wait(58m)
+  tab.click("Reopen")
+
+  // The page looks at the clock once a minute, and hasn't yet seen the new day.
+  wait(100s)
+  tab.click("Reopen it")
+  expect tab.is_visible("This return can no longer be reopened.")
+  expect tab.is_visible("Return R-1043") and not tab.is_visible("Reopen")
 }
 
 test "an earlier return keeps the terms of its own day, and can't be reopened" {

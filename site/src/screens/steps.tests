@@ -7,11 +7,17 @@ pub fn pick_batch(tab: BrowserTab, batch: Str) {
   tab.click(css("[role=option]"))
 }
 
-pub fn add_packs(tab: BrowserTab, batch: Str, loose: Int, seal: Str = "Intact") {
+pub fn add_packs(
+  tab: BrowserTab,
+  batch: Str,
+  loose: Int,
+  seal: Str = "Intact",
+  history: Str = "Room, 15–25 °C",
+) {
   pick_batch(tab, batch)
   tab.type("Loose packs", "{loose}")
   tab.click(seal)
-  tab.click("Room, 15–25 °C")
+  tab.click(history)
   tab.click("Add to crate")
 }
 
