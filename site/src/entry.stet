@@ -23,6 +23,8 @@ pub table Field | advice: Str {
 }
 
 pub fn Entry.from_goods(goods: Goods) -> Entry {
+  claim result.seal == goods.seal and result.history == goods.history
+
   Entry {
     batch: goods.batch.label(),
     expiry: expiry.label(goods.expiry),
@@ -54,6 +56,10 @@ pub fn Entry.lacks(self, field: Field) -> Bool {
 }
 
 pub fn Entry.goods(self) -> Goods? {
+  // A pack's condition is never guessed, and an entry that's refused always has a field to blame.
+  claim if result is some(entered) { @seal == entered.seal and @history == entered.history }
+  claim (result is none) == any field: Field { @lacks(field) }
+
   Goods {
     batch: try batches.parse(@batch),
     expiry: try expiry.parse(@expiry),
@@ -69,4 +75,12 @@ expect Entry { cases: "99", loose: "999" }.quantity() == Quantity { cases: 99, l
 test "a quantity has to be whole, in range and more than nothing" {
   (cases, loose) = each(("", ""), ("0", "0"), ("1.5", "1"), ("1", "-1"), ("100", ""), ("1", "1000"))
   expect Entry { cases, loose }.quantity() is none
+}
+
+test "a line that's opened for correction reads back as it was" (goods: Goods) {
+  // The form only takes this century's years, and at least one pack.
+  var entered = copy goods
+  entered.expiry.year = 2000 + goods.expiry.year % 100
+  if entered.packs() == 0 { entered.quantity.loose = 1 }
+  expect Entry.from_goods(entered).goods() == entered
 }

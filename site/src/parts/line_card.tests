@@ -14,6 +14,21 @@ test "correcting a line to opened moves it to disposal and takes away its credit
   expect tab.texts(css(".total")) == ["$403.73"]
 }
 
+test "correcting a count doesn't put opened or badly stored packs back on sale" {
+  tab = open_sample()
+  for batch in ["SER-5120", "LAT-0712"] {
+    tab.click("Correct {batch}")
+    tab.type("Loose packs", "1")
+    tab.click("Save changes")
+  }
+
+  expect tab.texts(css(".facts"))[1..3] == [
+    "1 pack · Exp. 02/2028 · Intact · Got too warm or cold",
+    "1 pack · Exp. 05/2029 · Opened · Room, 15–25 °C",
+  ]
+  expect tab.texts(css(".pile small")) == ["33 packs", "5 packs", "10 packs", "9 packs", "8 packs"]
+}
+
 test "a canceled correction changes nothing, and brings back what was being typed" {
   tab = open_sample()
   tab.type("Loose packs", "77")
