@@ -55,3 +55,17 @@ test "a character lies between the start and stop marks" {
   expect bars("1").map(bar => bar.width) == [1, 1, 3, 3, 1, 3, 1, 1, 1, 3, 1, 1, 3, 3, 1]
   expect bars("1").map(bar => bar.left) == [0, 4, 6, 10, 14, 16, 20, 24, 26, 28, 32, 36, 38, 42, 46]
 }
+
+// In Code 39, a digit's five bars weigh 1, 2, 4, 7 and 0, and a total of 11 stands for zero.
+test "a digit's wide bars add up to it" {
+  for character in "0123456789".chars {
+    elements = pattern(character)
+    weight = [(0, 1), (2, 2), (4, 4), (6, 7)].sum(((at, worth)) => if elements[at] == 'w' {
+      worth
+    } else {
+      0
+    })
+
+    expect character.to_digit(10) == weight % 11 and elements[3] == 'w'
+  }
+}

@@ -35,9 +35,25 @@ pub fn pack(portions: [Portion]) -> List<Carton> {
     every item in carton.items { portions.has(item.portion) }
   }
 
+  // No carton is empty, and one is filled before the next of its kind is begun.
+  claim every carton in result { carton.packs > 0 }
+  claim every later in 0..result.size {
+    every earlier in 0..later {
+      if result[earlier].bin == result[later].bin {
+        result[earlier].packs == published.box_size(result[earlier].bin)
+      }
+    }
+  }
+
   ordered = portions.sorted_by(portion => Int(portion.bin()))
   var cartons = List<Carton>()
   for at, portion in ordered {
+    // The portions are sorted, so a kind of carton that has been left is never come back to.
+    invariant every carton in cartons { Int(carton.bin) <= Int(cartons[cartons.size - 1].bin) }
+    invariant if ordered.get(at) is some(next) {
+      every carton in cartons { Int(carton.bin) <= Int(next.bin()) }
+    }
+
     if portion.bin() == :stays { continue }
     var left = portion.packs
     while left > 0 {

@@ -81,6 +81,21 @@ test "an earlier return keeps the terms of its own day, and can't be reopened" {
   expect not tab.is_visible("Reopen")
 }
 
+test "each box's label says what kind it is, how to handle it and what's in it" {
+  tab = open_sample()
+  finish(tab)
+  tab.set_printing(true)
+  expect tab.texts(css(".box h3")) == ["Restock", "Cold restock", "Recall", "Disposal"]
+  expect tab.texts(css(".box .handling")) == [
+    "Sealed, resalable stock only.",
+    "Keep at 2–8 °C. Don't freeze.",
+    "Quarantine. Not for sale or use.",
+    "To be destroyed. Not for sale or use.",
+  ]
+  expect [1, 2, 3, 4].map(n => tab.texts(css(".box:nth-child({n}) .batch")).join(" "))
+    == ["AMX-2417 APX-1188", "INS-3306", "LOS-4415", "MET-6348 SER-5120 LAT-0712"]
+}
+
 test "each box's label has its own number and barcode, and prints without the buttons" {
   tab = open_tab("/")
   add_packs(tab, "ATV-9054", 50)
