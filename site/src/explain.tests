@@ -14,6 +14,7 @@ fn expiring(year: Int, month: Int) -> Goods {
 
 test "each way of missing a delivery has its own reason" {
   expect reasons(sound(), []) == ["We have no delivery of this batch."]
+  expect reasons(sound(), [delivered(-1, 1)]) == ["We have no delivery of this batch."]
   expect reasons(sound(), [delivered(61, 1)]) == ["The 60-day return window has closed."]
   expect reasons(expiring(2029, 1), [delivered(1, 1)])
     == ["We delivered this batch with expiry 06/2028, so check the pack."]

@@ -62,6 +62,27 @@ test "starting over asks first, and takes back any Undo" {
   expect tab.is_visible("The crate is empty") and not tab.is_visible("Undo")
 }
 
+test "starting over erases the returns, and dates the deliveries from that day" {
+  set_time_limit(120s)
+  tab = open_sample()
+  steps.finish(tab)
+  wait(24h)
+  tab.click("Start over with fresh deliveries")
+  tab.click("Erase them")
+  tab.visit("/deliveries")
+  expect tab.texts(css("tbody td"))[2] == "Feb 28, 2027 INV-78374 · 2 days ago"
+  tab.click("Returns")
+  expect tab.texts(css("tbody a")) == ["R-1042", "R-1041"]
+}
+
+test "the sample isn't added to a crate that another tab has just filled" {
+  filled = open_sample().stored(:local, "desk")
+  tab = open_tab("/", browser: "another")
+  tab.store(:local, "desk", filled, is_heard: false)
+  tab.click("Try a sample crate")
+  expect tab.count(css(".line")) == 8
+}
+
 test "saved returns that overdraw a delivery aren't believed" {
   tab = open_sample()
   text = tab.stored(:local, "desk") else panic("it was saved")

@@ -1,4 +1,5 @@
 import test_tabs { css, open_tab, wait }
+import ./steps { add_packs }
 
 with test_tabs
 
@@ -8,6 +9,8 @@ test "a delivery shows its packs, its price and what has already gone back" {
   tab.type(css("input[type=search]"), "apixaban")
   wait(1s)
   expect tab.texts(css("tbody td"))[3..8] == ["$47.88 list $53.20", "12", "9", "0", "3"]
+  add_packs(open_tab("/"), "APX-1188", 2)
+  expect tab.texts(css("tbody td"))[4..8] == ["12", "9", "2", "1"]
 }
 
 test "only batches inside a recalled range are marked" {

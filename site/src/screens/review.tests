@@ -27,6 +27,25 @@ test "the statement accounts for every pack and every cent" {
   expect tab.texts(css(".statement .credit")).join(" ")
     == "$100.80 $19.56 $143.64 $194.50 $22.40 $30.24 $12.95 $0.00 $0.00 $0.00 $0.00"
   expect tab.texts(css(".totals dd")) == ["$599.92", "−$3.48", "−$12.88", "−$59.47", "$524.09"]
+  expect tab.texts(css(".totals dt")) == [
+    "You paid for the matched packs",
+    "Restocking fees",
+    "Not credited on expired packs",
+    "Unsealed or badly stored",
+    "Expected credit",
+  ]
+}
+
+test "a line has the same destination and reason in the crate, the review and the finished return" {
+  tab = open_tab("/")
+  add_packs(tab, "LOS-4415", 2)
+  reason = "Recalled under RC-114. Credited in full. INV-76970, held 110 days · 2 × $5.60 paid"
+  expect tab.texts(css(".why")) == ["2 packs. {reason}"]
+  steps.sign(tab)
+  expect tab.texts(css("tbody td"))[1..5] == ["Recall", "2", reason, "$11.20"]
+  tab.click("Finish and make labels")
+  expect tab.address() == "/returns/1043"
+  expect tab.texts(css("tbody td"))[1..5] == ["Recall", "2", reason, "$11.20"]
 }
 
 test "a crate whose packs all stay has nothing to send" {

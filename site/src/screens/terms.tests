@@ -28,3 +28,14 @@ test "a recalled batch can be returned from its notice, without losing a half-fi
     and tab.texts(css(".total")) == ["$23.40"]
   expect tab.value("Full cases") == "9"
 }
+
+test "the terms that are shown are the published ones" {
+  tab = open_tab("/terms")
+  expect tab.texts(css(".destinations p")) == [
+    "Sealed, kept at 15–25 °C, with 6 months or more to expiry. Full credit for 14 days after delivery, then 85% up to day 60.",
+    "Sealed, kept at 2–8 °C, with 6 months or more to expiry. Fridge products earn full credit, but only for 5 days after delivery.",
+    "Any pack in a recalled range, whatever its age or condition. Full credit for each one that matches a delivery.",
+    "Unsealed, expired or badly stored. Expired packs that are still sealed earn 50% for 90 days, and the rest earn nothing.",
+    "Usable packs that we can't take: short-dated, past their window, or more than our deliveries account for.",
+  ]
+}
