@@ -1,4 +1,4 @@
-import test_tabs { css, open_tab }
+import test_tabs { css, open_tab, wait }
 import ../screens/steps { open_sample }
 
 with test_tabs
@@ -44,6 +44,38 @@ test "a correction ends if another tab removes its line" {
   tab.click("Correct AMX-2417")
   open_tab("/").click("Remove AMX-2417")
   expect tab.is_visible("Add packs") and tab.value("Batch number") == ""
+}
+
+test "a correction doesn't undo one that another tab has made since it began" {
+  tab = open_sample()
+  tab.click("Correct AMX-2417")
+  tab.type("Loose packs", "5")
+  other = open_tab("/", browser: "another")
+  other.click("Try a sample crate")
+  other.click("Correct AMX-2417")
+  other.click("Opened")
+  other.click("Save changes")
+  tab.store(:local, "desk", other.stored(:local, "desk"), is_heard: each(true, false))
+  if tab.is_visible("Save changes") { tab.click("Save changes") }
+
+  expect tab.texts(css(".facts")).last()
+    == "2 cases of 12 + 6 = 30 packs · Exp. 11/2028 · Opened · Room, 15–25 °C"
+  expect tab.is_visible(
+    "AMX-2417 has changed or left the crate, so this correction wasn't saved: "
+      + "AMX-2417 · 11/2028 · cases: 2 · loose: 5 · Intact · Room, 15–25 °C"
+  )
+}
+
+test "a correction isn't dropped in silence when another tab finishes the return" {
+  tab = open_sample()
+  tab.click("Correct AMX-2417")
+  tab.click("Opened")
+  steps.finish(open_tab("/"))
+  wait(1m)
+  expect tab.is_visible(
+    "AMX-2417 has changed or left the crate, so this correction wasn't saved: "
+      + "AMX-2417 · 11/2028 · cases: 2 · loose: 6 · Opened · Room, 15–25 °C"
+  )
 }
 
 test "a removed line can be put back" {
