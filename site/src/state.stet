@@ -4,7 +4,7 @@ import storage
 import time { Date }
 import widgets/toasts
 import ./demo
-import ./rules/goods { Goods }
+import ./rules/goods { Goods, Line }
 import ./rules/packing
 import ./rules/portions { Portion }
 
@@ -46,7 +46,9 @@ task follow_the_date {
 
 pub fn add(goods: Goods) { @saved.change(desk => desk.add(goods)) }
 
-pub fn correct(id: Int, goods: Goods) { @saved.change(desk => desk.correct(id, goods)) }
+pub fn correct(seen: Line, goods: Goods) -> Bool {
+  @saved.change(desk => desk.correct(seen, goods))
+}
 
 pub action remove(id: Int) {
   overlap if running

@@ -14,7 +14,7 @@ import ../words
 // These are outside the view, so that a half-filled form survives a look at another screen.
 var typed = Entry {}
 var shows_problems = false
-pub var correcting: Int? = none
+pub var correcting: Line? = none
 
 // An entry that's interrupted, as by a correction, waits here until the form is free again.
 var set_aside: List<Entry> = []
@@ -23,7 +23,7 @@ pub live is_unfinished = @typed != Entry {}
 live batch = batches.parse(@typed.batch)
 
 task drop_correction_of_missing_line {
-  run while @correcting is some(id) and not state.crate.any(line => line.id == id)
+  run while @correcting is some(seen) and not state.crate.any(line => line.id == seen.id)
 
   close_entry()
 }
@@ -196,8 +196,8 @@ fn pick(chosen: Batch) {
 
 fn submit() {
   goods = @typed.goods() else return show_problems()
-  if @correcting is some(id) {
-    state.correct(id, goods)
+  if @correcting is some(seen) {
+    _ = state.correct(seen, goods)
   } else {
     state.add(goods)
     toasts.show("Added {words.packs(goods.packs())} of {goods.batch.label()}.", duration: 3s)
@@ -213,10 +213,10 @@ fn show_problems() {
 }
 
 pub fn begin_correction(line: Line) {
-  if @correcting != line.id {
+  if @correcting?.id != line.id {
     make_room()
     @typed = Entry.from_goods(line.goods)
-    @correcting = line.id
+    @correcting = line
   }
 
   Window.focus("quantity")

@@ -13,7 +13,7 @@ pub view LineCard(line: Line) {
   goods = line.goods
   product = goods.batch.product
 
-  <li class="card line" class.correcting={entry_form.correcting == line.id}>
+  <li class="card line" class.correcting={entry_form.correcting?.id == line.id}>
     <header>
       <div>
         <h3>{product.title} " " <span class="batch muted">{goods.batch.label()}</span></h3>

@@ -33,12 +33,19 @@ pub fn Desk.add(edit self, goods: Goods) {
   @next_id += 1
 }
 
-pub fn Desk.correct(edit self, id: Int, goods: Goods) {
-  claim @crate == (old @crate).map(line => if line.id == id { Line { id, goods } } else { line })
+// `seen` is the line as it was when the correction began. Returns false if it's no longer so.
+pub fn Desk.correct(edit self, seen: Line, goods: Goods) -> Bool {
+  claim result == (old @crate).has(seen)
+  claim @crate == (old @crate).map(line => if line == seen { Line { ..line, goods } } else { line })
+
+  // Nothing is overwritten that the person hasn't seen, such as another tab's "Opened".
+  claim every line in old @crate { line == seen or @crate.has(line) }
 
   for edit line in @crate {
-    if line.id == id { line.goods = goods }
+    if line.id == seen.id { line.goods = goods }
   }
+
+  true
 }
 
 pub fn Desk.remove(edit self, id: Int) -> Line? {

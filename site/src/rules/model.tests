@@ -175,7 +175,7 @@ fn take_a_step(edit real: Desk, edit model: Model, stocks: [Stock]) {
     :correct => {
       at = Sim.below(model.crate.size)
       model.crate[at] = any_entry(stocks)
-      real.correct(real.crate[at].id, model.crate[at].goods())
+      expect real.correct(copy real.crate[at], model.crate[at].goods())
     }
     :remove => {
       at = Sim.below(model.crate.size)
