@@ -69,6 +69,11 @@ pub fn Entry.goods(self) -> Goods? {
   }
 }
 
+pub fn Entry.quoted(self) -> Text {
+  counts = "cases: {@cases} · loose: {@loose}"
+  "{@batch} · {@expiry} · {counts} · {@seal?.label else "?"} · {@history?.label else "?"}"
+}
+
 expect Entry { cases: " 2 " }.quantity() == Quantity { cases: 2 }
 expect Entry { cases: "99", loose: "999" }.quantity() == Quantity { cases: 99, loose: 999 }
 

@@ -22,10 +22,10 @@ var set_aside: List<Entry> = []
 pub live is_unfinished = @typed != Entry {}
 live batch = batches.parse(@typed.batch)
 
-task drop_correction_of_missing_line {
-  run while @correcting is some(seen) and not state.crate.any(line => line.id == seen.id)
+task drop_outdated_correction {
+  run while @correcting is some(seen) and not state.crate.has(seen)
 
-  close_entry()
+  drop_correction()
 }
 
 pub view EntryForm() {
@@ -197,7 +197,7 @@ fn pick(chosen: Batch) {
 fn submit() {
   goods = @typed.goods() else return show_problems()
   if @correcting is some(seen) {
-    _ = state.correct(seen, goods)
+    if not state.correct(seen, goods) { return drop_correction() }
   } else {
     state.add(goods)
     toasts.show("Added {words.packs(goods.packs())} of {goods.batch.label()}.", duration: 3s)
@@ -205,6 +205,21 @@ fn submit() {
 
   close_entry()
   Window.focus("batch")
+}
+
+// The notice stays until it's dismissed, since the person may be in another tab.
+fn drop_correction() {
+  seen = @correcting else return
+  if @typed != Entry.from_goods(seen.goods) {
+    why = "{seen.goods.batch.label()} has changed or left the crate"
+    toasts.show(
+      "{why}, so this correction wasn't saved: {@typed.quoted()}",
+      kind: :warning,
+      duration: 0s,
+    )
+  }
+
+  close_entry()
 }
 
 fn show_problems() {

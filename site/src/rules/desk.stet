@@ -41,10 +41,8 @@ pub fn Desk.correct(edit self, seen: Line, goods: Goods) -> Bool {
   // Nothing is overwritten that the person hasn't seen, such as another tab's "Opened".
   claim every line in old @crate { line == seen or @crate.has(line) }
 
-  for edit line in @crate {
-    if line.id == seen.id { line.goods = goods }
-  }
-
+  at = @crate.find(seen) else return false
+  @crate[at].goods = goods
   true
 }
 
