@@ -39,6 +39,34 @@ test "a canceled correction changes nothing, and brings back what was being type
   expect tab.value("Loose packs") == "77" and tab.texts(css(".total")) == ["$524.09"]
 }
 
+test "a correction that's interrupted comes back, and is pointed out until it's saved" {
+  tab = open_sample()
+  tab.click("Correct AMX-2417")
+  tab.click("Opened")
+  match each("another line", "and back again", "a recall") {
+    "another line" => {
+      tab.click("Correct APX-1188")
+      tab.click("Save changes")
+    }
+    "and back again" => {
+      tab.click("Correct APX-1188")
+      tab.click("Correct AMX-2417")
+    }
+    else => {
+      tab.click("Terms")
+      tab.click("Return SAL-8023")
+      tab.click("Clear")
+    }
+  }
+
+  tab.click("Review 4 boxes")
+  expect tab.count(css("form .alert")) == 1
+  tab.click("Back to the crate")
+  expect tab.value("Batch number") == "AMX-2417" and tab.is_checked("Opened")
+  tab.click("Save changes")
+  expect tab.texts(css(".total")) == ["$403.73"] and tab.value("Batch number") == ""
+}
+
 test "a correction ends if another tab removes its line" {
   tab = open_sample()
   tab.click("Correct AMX-2417")
