@@ -4,7 +4,8 @@ import text_search
 import widgets/combobox
 import widgets/toasts
 import ./matches { Matches }
-import ../entry { Entry, Field }
+import ../draft { Draft, Drafts }
+import ../entry { Field }
 import ../rules/batches { Batch }
 import ../rules/expiry
 import ../rules/goods { History, Line, Seal }
@@ -12,14 +13,12 @@ import ../state
 import ../words
 
 // These are outside the view, so that a half-filled form survives a look at another screen.
-var typed = Entry {}
+var drafts = Drafts {}
 var shows_problems = false
-pub var correcting: Line? = none
 
-// An entry that's interrupted, as by a correction, waits here until the form is free again.
-var set_aside: List<Entry> = []
-
-pub live is_unfinished = @typed != Entry {}
+live typed = @drafts.open.typed
+pub live correcting = @drafts.open.correcting
+pub live is_unfinished = @drafts != Drafts {}
 live batch = batches.parse(@typed.batch)
 
 task drop_outdated_correction {
@@ -59,7 +58,7 @@ view BatchField() {
       options={suggestions(@typed.batch)}
       aria-invalid={is_flagged(:batch)}
       aria-describedby="problem-batch"
-      on.input={@typed.batch = value}
+      on.input={@drafts.open.typed.batch = value}
       on.pick={pick(value)}
     >
       view row(option) {
@@ -79,7 +78,7 @@ view Amounts() {
       id="expiry"
       label="Expiry"
       placeholder="MM/YYYY"
-      text={edit @typed.expiry}
+      text={edit @drafts.open.typed.expiry}
     />
     <TextField
       field={:quantity}
@@ -87,14 +86,14 @@ view Amounts() {
       label="Full cases"
       inputmode="numeric"
       placeholder="0"
-      text={edit @typed.cases}
+      text={edit @drafts.open.typed.cases}
     />
     <TextField
       field={:quantity}
       label="Loose packs"
       inputmode="numeric"
       placeholder="0"
-      text={edit @typed.loose}
+      text={edit @drafts.open.typed.loose}
     />
     <Problem field={:expiry}/>
     <ExpiryMismatch/>
@@ -140,7 +139,7 @@ view Condition() {
             type="radio"
             name="seal"
             checked={@typed.seal == seal}
-            on.change={@typed.seal = seal}
+            on.change={@drafts.open.typed.seal = seal}
           />
           {seal.label}
         </label>
@@ -157,7 +156,7 @@ view Condition() {
             type="radio"
             name="history"
             checked={@typed.history == history}
-            on.change={@typed.history = history}
+            on.change={@drafts.open.typed.history = history}
           />
           {history.label}
         </label>
@@ -188,9 +187,9 @@ fn suggestions(text: Str) -> List<Batch> {
 }
 
 fn pick(chosen: Batch) {
-  @typed.batch = chosen.label()
+  @drafts.open.typed.batch = chosen.label()
   if state.books.deliveries_of(chosen).first() is some(newest) {
-    @typed.expiry = expiry.label(newest.expiry)
+    @drafts.open.typed.expiry = expiry.label(newest.expiry)
   }
 }
 
@@ -210,7 +209,7 @@ fn submit() {
 // The notice stays until it's dismissed, since the person may be in another tab.
 fn drop_correction() {
   seen = @correcting else return
-  if @typed != Entry.from_goods(seen.goods) {
+  if @drafts.open.has_changes() {
     why = "{seen.goods.batch.label()} has changed or left the crate"
     toasts.show(
       "{why}, so this correction wasn't saved: {@typed.quoted()}",
@@ -228,30 +227,22 @@ fn show_problems() {
 }
 
 pub fn begin_correction(line: Line) {
-  if @correcting?.id != line.id {
-    make_room()
-    @typed = Entry.from_goods(line.goods)
-    @correcting = line
-  }
-
+  begin(Draft.of(line))
   Window.focus("quantity")
 }
 
 pub fn begin_with(chosen: Batch) {
   if @correcting is none and @batch == chosen { return }
-  make_room()
+  begin(Draft {})
   pick(chosen)
 }
 
-fn make_room() {
-  if @correcting is none and @typed != Entry {} { @set_aside.push(@typed) }
-  show(Entry {})
+fn begin(next: Draft) {
+  @drafts.begin(next)
+  @shows_problems = false
 }
 
-fn close_entry() { show(@set_aside.pop() else Entry {}) }
-
-fn show(next: Entry) {
-  @typed = next
-  @correcting = none
+fn close_entry() {
+  @drafts.close()
   @shows_problems = false
 }
