@@ -15,6 +15,7 @@ pub fn Draft.has_changes(self) -> Bool {
 
 pub data Drafts { open: Draft = Draft {}, waiting: List<Draft> = [] }
 
+// If a correction of the same line is under way, it's taken up where it was left.
 pub fn Drafts.begin(edit self, next: Draft) {
   claim @open.correcting == next.correcting
 
@@ -23,9 +24,10 @@ pub fn Drafts.begin(edit self, next: Draft) {
     if it.has_changes() { @open == it or @waiting.has(it) }
   }
 
-  if next.correcting is not none and @open.correcting == next.correcting { return }
-  if @open.correcting is none and @open.has_changes() { @waiting.push(@open) }
-  @open = next
+  if @open.has_changes() { @waiting.push(@open) }
+  earlier =
+    @waiting.find_where(it => it.correcting is not none and it.correcting == next.correcting)
+  @open = if earlier is some(at) { @waiting.remove(at) } else { next }
 }
 
 pub fn Drafts.close(edit self) {

@@ -20,11 +20,13 @@ live typed = @drafts.open.typed
 pub live correcting = @drafts.open.correcting
 pub live is_unfinished = @drafts != Drafts {}
 live batch = batches.parse(@typed.batch)
+live is_outdated = @correcting is some(seen) and not state.crate.has(seen)
 
 task drop_outdated_correction {
-  run while @correcting is some(seen) and not state.crate.has(seen)
+  run while @is_outdated
 
-  drop_correction()
+  // The one that was waiting behind it may be outdated too.
+  while @is_outdated { drop_correction() }
 }
 
 pub view EntryForm() {

@@ -106,6 +106,17 @@ test "a correction isn't dropped in silence when another tab finishes the return
   )
 }
 
+test "every correction that was waiting is quoted when its line goes" {
+  tab = open_sample()
+  for batch in ["AMX-2417", "APX-1188"] {
+    tab.click("Correct {batch}")
+    tab.click("Opened")
+  }
+
+  steps.finish(open_tab("/"))
+  expect tab.count(css("[data-kind=warning]")) == 2 and tab.is_visible("Add packs")
+}
+
 test "a removed line can be put back" {
   tab = open_sample()
   tab.click("Remove INS-3306")
