@@ -70,3 +70,21 @@ test "an expiry that's left over from another batch is questioned" {
   expect tab.texts(css(".mismatch"))
     == ["We delivered this batch with expiry 07/2028. Check the pack."]
 }
+
+test "picking a batch keeps an expiry that was read from the pack" {
+  tab = open_tab("/")
+  tab.type("Expiry", "01/2027")
+  add_packs(tab, "AMX-2417", 5)
+  expect tab.texts(css(".portion .bin-tag")) == ["Disposal"]
+  tab.click("Correct AMX-2417")
+  pick_batch(tab, "amox")
+  expect tab.value("Expiry") == "01/2027" and tab.count(css(".mismatch")) == 1
+}
+
+test "picking another batch replaces an expiry that the page filled in" {
+  tab = open_tab("/")
+  pick_batch(tab, "MET-6348")
+  expect tab.value("Expiry") == "01/2027"
+  pick_batch(tab, "MET-6602")
+  expect tab.value("Expiry") == "07/2028"
+}
