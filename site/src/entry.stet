@@ -1,5 +1,6 @@
 // What has been typed in the form so far, and what's still wrong with it.
-import ./rules/batches
+import time { YearMonth }
+import ./rules/batches { Batch }
 import ./rules/expiry
 import ./rules/goods { Goods, History, Seal }
 import ./rules/products { Cases, LoosePacks, Quantity }
@@ -12,6 +13,8 @@ pub data Entry {
   loose: Text = "",
   seal: Seal? = none,
   history: History? = none,
+  // What the page last filled in as the expiry, which tells that from one that was typed.
+  suggested_expiry: Text = "",
 }
 
 pub table Field | advice: Str {
@@ -33,6 +36,19 @@ pub fn Entry.from_goods(goods: Goods) -> Entry {
     seal: goods.seal,
     history: goods.history,
   }
+}
+
+// `delivered` is the expiry that the batch was delivered with.
+pub fn Entry.pick(edit self, chosen: Batch, delivered: YearMonth?) {
+  spec was_typed = not (old @expiry).is_blank() and old @expiry != old @suggested_expiry
+
+  // What a person has said about the packs stays as they said it.
+  claim if was_typed { @expiry == old @expiry and @suggested_expiry != @expiry }
+  claim (@cases, @loose, @seal, @history) == old (@cases, @loose, @seal, @history)
+
+  @batch = chosen.label()
+  @expiry = expiry.label(delivered else return)
+  @suggested_expiry = @expiry
 }
 
 pub fn Entry.quantity(self) -> Quantity? {

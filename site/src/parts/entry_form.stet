@@ -189,10 +189,7 @@ fn suggestions(text: Str) -> List<Batch> {
 }
 
 fn pick(chosen: Batch) {
-  @drafts.open.typed.batch = chosen.label()
-  if state.books.deliveries_of(chosen).first() is some(newest) {
-    @drafts.open.typed.expiry = expiry.label(newest.expiry)
-  }
+  @drafts.open.typed.pick(chosen, state.books.deliveries_of(chosen).first()?.expiry)
 }
 
 fn submit() {
