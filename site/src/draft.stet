@@ -10,10 +10,15 @@ pub fn Draft.of(line: Line) -> Draft {
 }
 
 pub fn Draft.has_changes(self) -> Bool {
-  self != if @correcting is some(line) { Draft.of(line) } else { Draft {} }
+  start = if @correcting is some(line) { Entry.from_goods(line.goods) } else { Entry {} }
+  Entry { ..@typed, suggested_expiry: "" } != start
 }
 
 pub data Drafts { open: Draft = Draft {}, waiting: List<Draft> = [] }
+
+pub fn Drafts.are_unfinished(self) -> Bool {
+  @open.has_changes() or @open.correcting is not none or not @waiting.is_empty()
+}
 
 // If a correction of the same line is under way, it's taken up where it was left.
 pub fn Drafts.begin(edit self, next: Draft) {

@@ -47,6 +47,7 @@ pub fn Entry.pick(edit self, chosen: Batch, delivered: YearMonth?) {
   claim (@cases, @loose, @seal, @history) == old (@cases, @loose, @seal, @history)
 
   @batch = chosen.label()
+  if not @expiry.is_blank() and @expiry != @suggested_expiry { return }
   @expiry = expiry.label(delivered else return)
   @suggested_expiry = @expiry
 }

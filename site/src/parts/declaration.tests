@@ -24,6 +24,18 @@ test "a correction that wasn't saved is pointed out before signing" {
   expect tab.count(css("form .alert")) == 1
 }
 
+test "a form that was emptied by hand isn't pointed out, unless an entry waits behind it" {
+  tab = open_sample()
+  waiting = each(0, 1)
+  if waiting == 1 { tab.type("Loose packs", "7") }
+  tab.click("Terms")
+  tab.click("Return SAL-8023")
+  tab.type("Batch number", "")
+  tab.type("Expiry", "")
+  tab.click("Review 4 boxes")
+  expect tab.count(css("form .alert")) == waiting
+}
+
 test "the tick goes if another tab changes the crate" {
   tab = open_sample()
   sign(tab)

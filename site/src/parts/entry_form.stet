@@ -18,7 +18,7 @@ var shows_problems = false
 
 live typed = @drafts.open.typed
 pub live correcting = @drafts.open.correcting
-pub live is_unfinished = @drafts != Drafts {}
+pub live is_unfinished = @drafts.are_unfinished()
 live batch = batches.parse(@typed.batch)
 live is_outdated = @correcting is some(seen) and not state.crate.has(seen)
 
