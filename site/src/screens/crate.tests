@@ -54,6 +54,20 @@ test "a half-filled form survives a look at the deliveries" {
   expect tab.value("Loose packs") == "7" and tab.is_checked("Opened")
 }
 
+test "a correction and the entry behind it survive a reload, in their own tab alone" {
+  tab = open_sample()
+  tab.type("Loose packs", "77")
+  tab.click("Correct AMX-2417")
+  tab.click("Opened")
+  tab.reload()
+  expect tab.value("Batch number") == "AMX-2417" and tab.is_checked("Opened")
+  expect open_tab("/").value("Batch number") == ""
+  tab.click("Save changes")
+  expect tab.count(css(".line")) == 8 and tab.texts(css(".total")) == ["$403.73"]
+  tab.reload()
+  expect tab.is_visible("Add packs") and tab.value("Loose packs") == "77"
+}
+
 test "the crate is kept through a reload, and shared with another tab" {
   tab = open_sample()
   add_packs(open_tab("/"), "OME-7731", 1)
