@@ -1,4 +1,5 @@
 // The entry that's open in the form, and those that were interrupted and are waiting for it.
+import json { Json }
 import ./entry { Entry }
 import ./rules/goods { Line }
 
@@ -15,6 +16,8 @@ pub fn Draft.has_changes(self) -> Bool {
 }
 
 pub data Drafts { open: Draft = Draft {}, waiting: List<Draft> = [] }
+
+pub Drafts is Json
 
 pub fn Drafts.are_unfinished(self) -> Bool {
   @open.has_changes() or @open.correcting is not none or not @waiting.is_empty()

@@ -22,6 +22,8 @@ test "a correction that wasn't saved is pointed out before signing" {
   tab.click("Opened")
   tab.click("Review 4 boxes")
   expect tab.count(css("form .alert")) == 1
+  tab.reload()
+  expect tab.count(css("form .alert")) == 1
 }
 
 test "a form that was emptied by hand isn't pointed out, unless an entry waits behind it" {

@@ -1,5 +1,6 @@
 // The form that puts packs in the crate, or corrects a line that's there.
 import icons { Icon }
+import storage
 import text_search
 import widgets/combobox
 import widgets/toasts
@@ -12,8 +13,10 @@ import ../rules/goods { History, Line, Seal }
 import ../state
 import ../words
 
-// These are outside the view, so that a half-filled form survives a look at another screen.
-var drafts = Drafts {}
+// These are outside the view, so that a half-filled form survives a look at another screen. Each
+// tab also keeps its own drafts through a reload.
+live kept = storage.slot("drafts", Drafts {}, area: :session, shows_notice: false)
+var drafts = @kept.value
 var shows_problems = false
 
 live typed = @drafts.open.typed
@@ -21,6 +24,12 @@ pub live correcting = @drafts.open.correcting
 pub live is_unfinished = @drafts.are_unfinished()
 live batch = batches.parse(@typed.batch)
 live is_outdated = @correcting is some(seen) and not state.crate.has(seen)
+
+task keep_drafts {
+  restart on @drafts
+
+  @kept.set(@drafts)
+}
 
 task drop_outdated_correction {
   run while @is_outdated
