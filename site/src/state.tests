@@ -75,6 +75,31 @@ test "starting over erases the returns, and dates the deliveries from that day" 
   expect tab.texts(css("tbody a")) == ["R-1042", "R-1041"]
 }
 
+test "a label that was printed before starting over never names a later return" {
+  tab = open_sample()
+  steps.finish(tab)
+  printed = tab.address()
+  steps.start_over(tab)
+  tab.click("Try a sample crate")
+  steps.finish(tab)
+  expect tab.address() != printed
+  tab.visit(printed)
+  expect tab.is_visible("There's no return R-1043")
+}
+
+test "a Reopen that was asked before another tab started over withdraws nothing" {
+  tab = open_sample()
+  steps.finish(tab)
+  tab.click("Reopen")
+  other = open_tab("/")
+  steps.start_over(other)
+  steps.add_packs(other, "SER-5120", 1)
+  steps.finish(other)
+  tab.click("Reopen it")
+  expect tab.is_visible("This return can no longer be reopened.")
+  expect other.count(css(".box")) == 1
+}
+
 test "the sample isn't added to a crate that another tab has just filled" {
   filled = open_sample().stored(:local, "desk")
   tab = open_tab("/", browser: "another")

@@ -37,3 +37,8 @@ pub fn finish(tab: BrowserTab) {
   sign(tab)
   tab.click("Finish and make labels")
 }
+
+pub fn start_over(tab: BrowserTab) {
+  tab.click("Start over with fresh deliveries")
+  tab.click("Erase them")
+}
