@@ -15,6 +15,9 @@ claim before state.start_over() { dialog.confirm returned true }
 claim before state.reopen(_) { dialog.confirm returned true }
 claim never uses Ledger.withdraw except [state.reopen]
 
+// A new ledger would begin the returns' numbers again, so only a first visit makes one.
+claim never uses Ledger.new except [state.first_visit_desk]
+
 view NotFound(error: CallError) at else in Layout {
   <title>"Not found"</title>
   <div class="empty"><h1>{error.message}</h1><a href="/">"Back to the crate"</a></div>

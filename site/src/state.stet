@@ -4,12 +4,13 @@ import storage
 import time { Date }
 import widgets/toasts
 import ./demo
+import ./rules/desk { Desk }
 import ./rules/goods { Goods, Line }
 import ./rules/packing
 import ./rules/portions { Portion }
 
 pub var today = current_date()
-var first_desk = demo.open_desk(current_date())
+var first_desk = first_visit_desk()
 
 live saved = storage.slot("desk", @first_desk, shows_notice: false)
 pub live is_unreadable = @saved.is_unreadable
@@ -20,6 +21,8 @@ pub live crate = @saved.value.crate
 pub live books = @ledger.books(@today)
 pub live portions = @books.assess(@crate)
 pub live cartons = packing.pack(@portions)
+
+pub fn first_visit_desk() -> Desk { demo.open_desk(current_date()) }
 
 fn current_date() -> Date { locale.local_date(Clock.now()) else time.date(Clock.now()) }
 
