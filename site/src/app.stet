@@ -14,6 +14,7 @@ import ./state
 claim before state.start_over() { dialog.confirm returned true }
 claim before state.reopen(_) { dialog.confirm returned true }
 claim never uses Ledger.withdraw except [state.reopen]
+claim never uses Ledger.start_over except [state.start_over]
 
 // A new ledger would begin the returns' numbers again, so only a first visit makes one.
 claim never uses Ledger.new except [state.first_visit_desk]

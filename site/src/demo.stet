@@ -50,15 +50,24 @@ const recalls: List<Recall> = [
 ]
 
 pub fn open_desk(today: Date) -> Desk {
-  ledger = Ledger(deliveries(today), recalls)
-  var desk = Desk(ledger)
+  var desk = Desk(Ledger(deliveries(today), recalls))
+  send_earlier_returns(edit desk, today)
+  desk
+}
+
+pub fn renew(edit desk: Desk, today: Date) {
+  desk.start_over(deliveries(today), recalls)
+  send_earlier_returns(edit desk, today)
+}
+
+fn send_earlier_returns(edit desk: Desk, today: Date) {
+  ledger = copy desk.ledger
   desk.add(stock(ledger, "AMX-2417", cases: 2, loose: 4))
   desk.add(stock(ledger, "OME-7702", loose: 2, seal: :damaged))
   send(edit desk, "Priya Nair", days_before(today, 27))
   desk.add(stock(ledger, "APX-1188", cases: 1, loose: 3))
   desk.add(stock(ledger, "LOS-4415", loose: 8))
   send(edit desk, "Tom Okafor", days_before(today, 7))
-  desk
 }
 
 // It has something for every kind of box, and some packs that have to stay.

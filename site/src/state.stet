@@ -84,5 +84,6 @@ pub fn reopen(number: Int) -> Bool {
 pub fn start_over() {
   // An Undo that's still on offer would bring back a line from the old crate.
   remove.stop()
-  @saved.set(demo.open_desk(refresh_date()))
+  date = refresh_date()
+  @saved.change(desk => demo.renew(edit desk, date))
 }

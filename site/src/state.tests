@@ -19,6 +19,16 @@ test "a look at the page leaves what it can't read as it was, and goes on saying
   expect tab.count(css(".unreadable")) == 1 and tab.stored(:local, "desk") == "damaged"
 }
 
+test "starting over replaces what can't be read" {
+  tab = open_tab("/")
+  tab.store(:local, "desk", "damaged")
+  tab.reload()
+  expect tab.count(css(".unreadable")) == 1
+  steps.start_over(tab)
+  tab.reload()
+  expect tab.count(css(".unreadable")) == 0 and tab.stored(:local, "desk.unread") == "damaged"
+}
+
 test "a first visit says so if its deliveries can't be saved" {
   tab = open_blank_tab()
   tab.set_storage_full(true)
@@ -72,7 +82,7 @@ test "starting over erases the returns, and dates the deliveries from that day" 
   tab.visit("/deliveries")
   expect tab.texts(css("tbody td"))[2] == "Feb 28, 2027 INV-78374 · 2 days ago"
   tab.click("Returns")
-  expect tab.texts(css("tbody a")) == ["R-1042", "R-1041"]
+  expect tab.texts(css("tbody a")) == ["R-1045", "R-1044"]
 }
 
 test "a label that was printed before starting over never names a later return" {

@@ -1,7 +1,8 @@
 // All that the page saves: the ledger, and the crate that's being entered.
 import json { Json }
 import time { Date }
-import ./goods { Goods, Line }
+import ./batches { Recall }
+import ./goods { Delivery, Goods, Line }
 import ./ledger { Ledger, Request }
 import ./portions { Portion }
 
@@ -14,9 +15,11 @@ pub type Desk { pub readonly ledger: Ledger, pub readonly crate: List<Line>, nex
     every earlier in 0..later { @crate[earlier].id < @crate[later].id }
   }
   claim every line in @crate { line.id < @next_id }
-  // Only finishing and reopening touch the returns, whatever methods are added later.
-  claim every method except [finish, reopen] { @ledger == old @ledger }
-  claim every method {
+  // An id isn't used again, since another tab may still be showing its line.
+  claim every method { @next_id >= old @next_id }
+  // Only these three touch the returns, whatever methods are added later.
+  claim every method except [finish, reopen, start_over] { @ledger == old @ledger }
+  claim every method except [start_over] {
     @ledger.deliveries == old @ledger.deliveries and @ledger.recalls == old @ledger.recalls
   }
 
@@ -107,4 +110,12 @@ pub fn Desk.reopen(edit self, number: Int, today: Date) -> Bool {
   for line in request.lines { @add(line.goods) }
 
   true
+}
+
+pub fn Desk.start_over(edit self, deliveries: [Delivery], recalls: [Recall]) {
+  claim @crate.is_empty() and @ledger.requests.is_empty()
+  claim @ledger.deliveries == deliveries and @ledger.recalls == recalls
+
+  @crate.clear()
+  @ledger.start_over(deliveries, recalls)
 }

@@ -42,9 +42,10 @@ pub type Ledger {
     every earlier in 0..later { @requests[earlier].number < @requests[later].number }
   }
   claim every request in @requests { request.number < @next_number }
-  // Nothing changes a delivery or a recall, or frees a number to be used again.
-  claim every method {
-    @deliveries == old @deliveries and @recalls == old @recalls and @next_number >= old @next_number
+  // Nothing frees a number to be used again, since it may be on a label that has been printed.
+  claim every method { @next_number >= old @next_number }
+  claim every method except [start_over] {
+    @deliveries == old @deliveries and @recalls == old @recalls
   }
 
 pub Ledger is Json
@@ -99,10 +100,15 @@ pub fn Ledger.file(edit self, lines: [Line], signed_by: Str, date: Date) -> Int 
   @next_number - 1
 }
 
-// The number isn't used again, since it may be on a label that has been printed.
 pub fn Ledger.withdraw(edit self, number: Int) {
   claim @requests == (old @requests).filter(it => it.number != number)
 
   at = @requests.find_where(request => request.number == number) else return
   _ = @requests.remove(at)
+}
+
+pub fn Ledger.start_over(edit self, deliveries: [Delivery], recalls: [Recall]) {
+  claim @deliveries == deliveries and @recalls == recalls and @requests.is_empty()
+
+  self = Ledger { deliveries, recalls, requests: [], next_number: @next_number }
 }
