@@ -134,3 +134,17 @@ test "a return that can't be saved says so" {
   steps.finish(tab)
   expect tab.is_visible("Return R-1043") and tab.count(css(".unsaved")) == 1
 }
+
+test "a return gets its labels only once it's saved, so its packs can't be sent twice" {
+  tab = open_sample()
+  tab.set_storage_full(true)
+  steps.finish(tab)
+  expect tab.count(css("figcaption")) == 0 and not tab.is_visible("Print labels and credit")
+  tab.click("Try saving again")
+  expect tab.count(css("figcaption")) == 0
+  tab.set_storage_full(false)
+  tab.click("Try saving again")
+  expect tab.count(css("figcaption")) == 4 and tab.is_visible("Print labels and credit")
+  tab.visit("/")
+  expect tab.is_visible("The crate is empty")
+}
