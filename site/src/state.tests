@@ -1,5 +1,8 @@
-import test_tabs { css, open_blank_tab, open_tab, wait }
+import json
+import test_tabs { BrowserTab, css, open_blank_tab, open_tab, wait }
+import ./rules/portions { total_credit }
 import ./screens/steps { open_sample }
+import ./words
 
 with test_tabs
 
@@ -147,4 +150,37 @@ test "a return gets its labels only once it's saved, so its packs can't be sent 
   expect tab.count(css("figcaption")) == 4 and tab.is_visible("Print labels and credit")
   tab.visit("/")
   expect tab.is_visible("The crate is empty")
+}
+
+type Step = finish | finish_in_another_tab | fill_storage | free_storage | reload | start_over
+type Steps = List<Step> where it.size <= 5
+
+fn send_packs(tab: BrowserTab, packs: Int) {
+  tab.click("Crate")
+  steps.add_packs(tab, "OME-7731", packs)
+  steps.finish(tab)
+}
+
+test "a label is always for a return that's saved, and its number for no other" (plan: Steps) {
+  set_time_limit(120s)
+  tab = open_tab("/")
+  var labeled = Map<Text, Text>()
+  for at, step in plan + [:finish] {
+    match step {
+      :finish => send_packs(tab, at + 1)
+      :finish_in_another_tab => send_packs(open_tab("/"), at + 1)
+      :fill_storage => tab.set_storage_full(true)
+      :free_storage => tab.set_storage_full(false)
+      :reload => tab.reload()
+      :start_over => steps.start_over(tab)
+    }
+
+    barcode = tab.texts(css("figcaption")).first() else continue
+    stored = json.decode<Desk>(tab.stored(:local, "desk") else panic("the first visit saved it"))
+    request = stored.ledger.requests.first_where(it => barcode == "{it.label()}-1")
+    expect tab.texts(css(".due dd")).first()
+      == request.map(it => words.money(total_credit(it.portions)))
+    contents = tab.texts(css(".count")).join(" ")
+    expect labeled.get_or_insert(barcode, contents) == contents
+  }
 }
