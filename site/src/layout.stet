@@ -45,7 +45,8 @@ view StorageProblems() {
   }
   if state.is_unsaved {
     <p class="alert danger unsaved" role="alert">
-      "This browser won't save, so anything new here will be lost when you leave."
+      "This browser won't save, so anything new here will be lost when you leave. "
+      <button class="link" on.click={state.save()}>"Try saving again"</button>
     </p>
   }
 }

@@ -32,11 +32,14 @@ fn refresh_date() -> Date {
 }
 
 // The deliveries are dated from the first visit, so they're saved even if it changes nothing.
-// `change` keeps whatever another tab has just saved, and what can't be read is left alone.
+// What can't be read is left alone.
 task save_first_desk {
-  if @saved.found is none and not @saved.is_unreadable {
-    @saved.change(_ => {})
-  }
+  if @saved.found is none and not @saved.is_unreadable { save() }
+}
+
+// Unlike `set`, this keeps whatever another tab has just saved.
+pub fn save() {
+  @saved.change(_ => {})
 }
 
 // A page that's left open overnight has to see its windows close.

@@ -43,12 +43,21 @@ view Finished(request: Request) {
           <Icon name={icons.undo_2}/>"Reopen"
         </button>
       }
-      <button class="primary" on.click={Window.print()}>
-        <Icon name={icons.printer}/>"Print labels and credit"
-      </button>
+      if not state.is_unsaved {
+        <button class="primary" on.click={Window.print()}>
+          <Icon name={icons.printer}/>"Print labels and credit"
+        </button>
+      }
     </div>
   </header>
-  <Boxes cartons={packing.pack(request.portions)} number={request.number}/>
+  // A return that isn't saved would stop counting against its deliveries, so it mustn't be sent.
+  if state.is_unsaved {
+    <p class="alert warning">
+      "There are no labels until the page can save. If it still can't, reload to see what was saved."
+    </p>
+  } else {
+    <Boxes cartons={packing.pack(request.portions)} number={request.number}/>
+  }
   <section>
     <h2>"Credit for {request.label()}, line by line"</h2>
     <Statement portions={request.portions} books={state.ledger.books(request.date)}/>
