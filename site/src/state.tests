@@ -1,4 +1,5 @@
 import json
+import random
 import test_tabs { BrowserTab, css, open_blank_tab, open_tab, wait }
 import ./rules/portions { total_credit }
 import ./screens/steps { open_sample }
@@ -153,7 +154,6 @@ test "a return gets its labels only once it's saved, so its packs can't be sent 
 }
 
 type Step = finish | finish_in_another_tab | fill_storage | free_storage | reload | start_over
-type Steps = List<Step> where it.size <= 5
 
 fn send_packs(tab: BrowserTab, packs: Int) {
   tab.click("Crate")
@@ -161,8 +161,13 @@ fn send_packs(tab: BrowserTab, packs: Int) {
   steps.finish(tab)
 }
 
-test "a label is always for a return that's saved, and its number for no other" (plan: Steps) {
+test "a label is always for a return that's saved, and its number for no other" {
   set_time_limit(120s)
+
+  // A session takes seconds in Chromium, so there are just a few, each with every kind of step.
+  var rng = random.new(each(1..=8)), plan = List<Step>()
+  plan.extend(Step.all)
+  rng.shuffle(edit plan)
   tab = open_tab("/")
   var labeled = Map<Text, Text>()
   for at, step in plan + [:finish] {
