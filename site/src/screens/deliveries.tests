@@ -18,3 +18,16 @@ test "only batches inside a recalled range are marked" {
   expect tab.texts(css("tr:has(.danger) .batch")) == ["LOS-4415", "LOS-4415", "SAL-8023"]
   expect tab.texts(css("tr:has(.warning) .batch")) == ["MET-6348", "SER-4870"]
 }
+
+test "a search finds the recalled and the expired deliveries, and one by its expiry or price" {
+  tab = open_tab("/deliveries")
+  (search, batches) = each(
+    ("recalled", "LOS-4415 LOS-4415 SAL-8023"),
+    ("expired", "MET-6348 SER-4870"),
+    ("05/2029", "SER-5120"),
+    ("38.90", "INS-3306"),
+  )
+  tab.type("Search", search)
+  wait(1s)
+  expect tab.texts(css("tbody .batch")).join(" ") == batches
+}
