@@ -31,3 +31,15 @@ test "a search finds the recalled and the expired deliveries, and one by its exp
   wait(1s)
   expect tab.texts(css("tbody .batch")).join(" ") == batches
 }
+
+test "a delivery is found by all of the words that its row shows" {
+  set_time_limit(120s)
+  tab = open_tab("/deliveries")
+  rows = tab.texts(css("tbody tr"))
+  expect rows.size == 19
+  for row in rows {
+    tab.type("Search", row)
+    wait(1s)
+    expect tab.texts(css("tbody tr")).has(row)
+  }
+}
