@@ -11,15 +11,19 @@ import ../rules/portions { packs_from }
 import ../state
 import ../words
 
+// The search only sees a row's fields, so all of the text that a cell draws is here.
 pub data Row {
   invoice: Text,
   date: Date,
+  invoice_and_age: Text,
   product: Text,
   batch: Text,
-  is_recalled: Bool,
-  expires: Date,
-  list_price: Int,
+  recalled: Text?,
+  expired: Text?,
+  expiry: Text,
   paid: Int,
+  price: Text,
+  list_price: Text?,
   packs: Int,
   returned: Int,
   in_crate: Int,
@@ -32,9 +36,9 @@ view Deliveries() at "/deliveries" in Layout {
   live rows = state.ledger.deliveries.map(delivery => row_for(delivery))
   live columns = [
     data_table.column("product", "Product", filter: true),
-    data_table.column("batch", "Batch"),
-    data_table.column("date", "Delivered", also_shows: ["invoice"]),
-    data_table.column("paid", "Paid a pack"),
+    data_table.column("batch", "Batch", also_shows: ["recalled", "expired", "expiry"]),
+    data_table.column("date", "Delivered", also_shows: ["invoice_and_age"]),
+    data_table.column("paid", "Paid a pack", also_shows: ["price", "list_price"]),
     data_table.column("packs", "Packs"),
     data_table.column("returned", "Returned"),
     data_table.column("in_crate", "In crate"),
@@ -56,7 +60,7 @@ view Deliveries() at "/deliveries" in Layout {
       match field {
         "batch" => <BatchCell row={row}/>
         "date" => <div class="two-lines">
-          {locale.date(row.date)}<small>"{row.invoice} · {words.age(row.date, state.today)}"</small>
+          {locale.date(row.date)}<small>{row.invoice_and_age}</small>
         </div>
         "paid" => <PriceCell row={row}/>
         "balance" => <Balance
@@ -74,30 +78,35 @@ view BatchCell(row: Row) {
   <div class="two-lines">
     <span>
       <span class="batch">{row.batch}</span>
-      if row.is_recalled { " " <span class="badge danger">"Recalled"</span> }
-      if row.expires < state.today { " " <span class="badge warning">"Expired"</span> }
+      if row.recalled is some(mark) { " " <span class="badge danger">{mark}</span> }
+      if row.expired is some(mark) { " " <span class="badge warning">{mark}</span> }
     </span>
-    <small>"Exp. {expiry.label(row.expires.year_month())}"</small>
+    <small>{row.expiry}</small>
   </div>
 }
 
 view PriceCell(row: Row) {
   <div class="two-lines">
-    {words.money(row.paid)}
-    if row.paid != row.list_price { <small>"list {words.money(row.list_price)}"</small> }
+    {row.price}
+    if row.list_price is some(list_price) { <small>{list_price}</small> }
   </div>
 }
 
 fn row_for(delivery: Delivery) -> Row {
+  is_recalled = state.books.recalls.any(recall => recall.covers(delivery.batch))
+  is_discounted = delivery.paid != delivery.list_price
   Row {
     invoice: words.invoice(delivery),
     date: delivery.date,
+    invoice_and_age: "{words.invoice(delivery)} · {words.age(delivery.date, state.today)}",
     product: delivery.batch.product.title,
     batch: delivery.batch.label(),
-    is_recalled: state.books.recalls.any(recall => recall.covers(delivery.batch)),
-    expires: delivery.expiry.last_day(),
-    list_price: delivery.list_price,
+    recalled: if is_recalled { "Recalled" } else { none },
+    expired: if delivery.expiry.last_day() < state.today { "Expired" } else { none },
+    expiry: "Exp. {expiry.label(delivery.expiry)}",
     paid: delivery.paid,
+    price: words.money(delivery.paid),
+    list_price: if is_discounted { "list {words.money(delivery.list_price)}" } else { none },
     packs: delivery.packs(),
     returned: packs_from(state.books.earlier, delivery),
     in_crate: packs_from(state.portions, delivery),
