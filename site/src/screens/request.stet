@@ -50,6 +50,7 @@ view Finished(request: Request) {
       }
     </div>
   </header>
+
   // A return that isn't saved would stop counting against its deliveries, so it mustn't be sent.
   if state.is_unsaved {
     <p class="alert warning">

@@ -112,6 +112,24 @@ test "each box's label has its own number and barcode, and prints without the bu
   expect tab.count(css(".box.bin-disposal rect")) == 50
 }
 
+test "a label's bars, as they're drawn, spell its number in Code 39" {
+  tab = open_tab("/returns/1042")
+  bars = tab.bounding_boxes(css(".box:nth-child(2) rect"))
+  threshold = 2.0 * bars[0].width
+  var read = ""
+  for at, bar in bars {
+    read.add(if bar.width > threshold { "1" } else { "0" })
+    next = bars.get(at + 1) else break
+    is_wide = next.x - bar.x - bar.width > threshold
+    read.add(if is_wide { "1" } else if at % 5 == 4 { " " } else { "0" })
+  }
+
+  // This is *R-1042-2*, with a 1 for each wide bar or space.
+  expect read
+    == "010010100 100000110 010000101 100100001 000110100 "
+      + "000110001 001100001 010000101 001100001 010010100"
+}
+
 test "a long return prints every line of its credit" {
   set_time_limit(120s)
   var full = demo.open_desk(time.Date { year: 2027, month: 3, day: 1 })
