@@ -1,8 +1,50 @@
 // What each change to the desk does to saved data that this tab didn't write.
-import test_tabs { css, open_tab }
+import test_tabs { BrowserTab, css, open_blank_tab, open_tab }
 import ./screens/steps { add_packs }
 
 with test_tabs
+
+// Every way to change the desk, and the button that makes the change.
+table Change  | button: Str {
+  add         | "Add to crate"
+  correct     | "Save changes"
+  remove      | "Remove OME-7731"
+  undo        | "Undo"
+  load_sample | "Try a sample crate"
+  finish      | "Finish and make labels"
+  reopen      | "Reopen it"
+  start_over  | "Erase them"
+}
+
+// How a tab stands when something else writes the desk.
+type Tab = hearing | not_hearing | unsaved
+
+// Opens a tab in which the change's button is all that's left to press.
+fn open_before(change: Change, kind: Tab) -> BrowserTab {
+  tab = open_blank_tab()
+  tab.set_storage_full(kind == :unsaved)
+  tab.visit("/")
+  if change is :correct | :remove | :undo | :finish | :reopen { add_packs(tab, "OME-7731", 1) }
+  match change {
+    :add => steps.enter_packs(tab, "OME-7731", 1)
+    :correct => {
+      tab.click("Correct OME-7731")
+      tab.click("Opened")
+    }
+    :remove | :load_sample => {}
+    :undo => tab.click("Remove OME-7731")
+    :finish => steps.sign(tab)
+    :reopen => {
+      steps.finish(tab)
+      tab.click("Reopen")
+    }
+    :start_over => tab.click("Start over with fresh deliveries")
+  }
+
+  expect tab.count(css(".unsaved")) == if kind == :unsaved { 1 } else { 0 }
+  tab.set_storage_full(false)
+  tab
+}
 
 test "damaged data stops all work until Start over, which warns about old labels" {
   tab = open_tab("/")
@@ -33,4 +75,47 @@ test "damaged data stops all work until Start over, which warns about old labels
   expect tab.texts(css(".total")) == ["$524.09"]
   tab.click("Start over with fresh deliveries")
   expect not tab.has_text(css("dialog"), "old labels")
+}
+
+test "nothing replaces damaged data but a Start over that has warned about old labels" {
+  change = each(Change.all)
+  kind = each(Tab.all)
+  tab = open_before(change, kind)
+  (address, lines) = (tab.address(), tab.texts(css(".line .facts")))
+  tab.store(:local, "desk", "damaged", is_heard: kind != :not_hearing)
+  tab.click(change.button)
+  expect tab.stored(:local, "desk") == "damaged" and tab.count(css(".unreadable")) == 1
+  expect tab.address() == address and tab.texts(css(".line .facts")) == lines
+
+  // A question that was asked before the damage has to be asked again.
+  if change != :start_over {
+    expect tab.is_visible("Nothing can be changed until you start over.")
+    tab.click("Start over with fresh deliveries")
+  }
+
+  expect tab.has_text(css("dialog"), "throw away any old labels")
+  tab.click("Erase them")
+  expect tab.count(css(".unreadable, .unsaved")) == 0
+  tab.visit("/")
+  expect tab.count(css(".unreadable")) == 0 and tab.is_visible("The crate is empty")
+}
+
+test "saving again replaces damaged data only to complete a Start over" {
+  tab = open_tab("/")
+  tab.set_storage_full(true)
+  add_packs(tab, "OME-7731", 1)
+  tab.set_storage_full(false)
+  tab.store(:local, "desk", "damaged", is_heard: each(true, false))
+  tab.click("Try saving again")
+  expect tab.stored(:local, "desk") == "damaged" and tab.count(css(".unreadable")) == 1
+
+  tab.set_storage_full(true)
+  steps.start_over(tab)
+  tab.set_storage_full(false)
+  tab.click("Try a sample crate")
+  expect tab.stored(:local, "desk") == "damaged" and tab.count(css(".unreadable")) == 1
+  tab.click("Try saving again")
+  expect tab.count(css(".unreadable, .unsaved")) == 0
+  tab.reload()
+  expect tab.count(css(".unreadable")) == 0 and tab.is_visible("The crate is empty")
 }

@@ -7,7 +7,7 @@ pub fn pick_batch(tab: BrowserTab, batch: Str) {
   tab.click(css("[role=option]"))
 }
 
-pub fn add_packs(
+pub fn enter_packs(
   tab: BrowserTab,
   batch: Str,
   loose: Int,
@@ -18,6 +18,16 @@ pub fn add_packs(
   tab.type("Loose packs", "{loose}")
   tab.click(seal)
   tab.click(history)
+}
+
+pub fn add_packs(
+  tab: BrowserTab,
+  batch: Str,
+  loose: Int,
+  seal: Str = "Intact",
+  history: Str = "Room, 15–25 °C",
+) {
+  enter_packs(tab, batch, loose, seal: seal, history: history)
   tab.click("Add to crate")
 }
 
