@@ -40,7 +40,8 @@ pub view Layout(children: view()) {
 view StorageProblems() {
   if state.is_unreadable {
     <p class="alert danger unreadable" role="alert">
-      "What was saved here couldn't be read, so your crate and your own returns are missing."
+      "What was saved here couldn't be read, so your crate and your own returns are missing. "
+      "Nothing can be changed, and Start over is the way on. It's at the foot of this page."
     </p>
   }
   if state.is_unsaved {
@@ -61,14 +62,21 @@ view Footer() {
 action ask_to_start_over() {
   skip if running
 
-  detail = "This erases your crate and your returns, and dates the deliveries from today."
-  if await dialog.confirm(
-    "Start over?",
-    detail: detail,
-    accept: "Erase them",
-    is_destructive: true,
-  ) {
-    state.start_over()
-    router.push("/")
+  warns = not state.can_be_read()
+  if not await confirm_start_over(warns) { return }
+
+  // The data may have been damaged while the page was asking.
+  if not warns and not state.can_be_read() and not await confirm_start_over(true) { return }
+  state.start_over()
+  router.push("/")
+}
+
+fn confirm_start_over(warns_of_labels: Bool) -> Bool {
+  var detail = "This erases your crate and your returns, and dates the deliveries from today."
+  if warns_of_labels {
+    detail += " Earlier returns will stop counting, and their numbers may come again, "
+      + "so throw away any old labels."
   }
+
+  await dialog.confirm("Start over?", detail: detail, accept: "Erase them", is_destructive: true)
 }

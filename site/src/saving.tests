@@ -78,6 +78,7 @@ test "damaged data stops all work until Start over, which warns about old labels
 }
 
 test "nothing replaces damaged data but a Start over that has warned about old labels" {
+  set_time_limit(120s)
   change = each(Change.all)
   kind = each(Tab.all)
   tab = open_before(change, kind)

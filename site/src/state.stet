@@ -1,4 +1,5 @@
 // What the page knows, and all the ways in which that changes.
+import json
 import locale
 import storage
 import time { Date }
@@ -13,8 +14,16 @@ pub var today = current_date()
 var first_desk = first_visit_desk()
 
 live saved = storage.slot("desk", @first_desk, shows_notice: false)
-pub live is_unreadable = @saved.is_unreadable
 pub live is_unsaved = @saved.has_failed
+
+// A slot stops looking at the storage while it has unsaved changes, so this one watches the text.
+live saved_text = storage.slot<Text>("desk", "", from_text: as_text, shows_notice: false)
+
+pub live is_unreadable = if @is_unsaved {
+  @saved_text.found is some(text) and json.try_decode<Desk>(text) is none
+} else {
+  @saved.is_unreadable
+}
 
 pub live ledger = @saved.value.ledger
 pub live crate = @saved.value.crate
@@ -24,11 +33,28 @@ pub live cartons = packing.pack(@portions)
 
 pub fn first_visit_desk() -> Desk { demo.open_desk(current_date()) }
 
+fn as_text(text: Str) -> Text? { text }
+
 fn current_date() -> Date { locale.local_date(Clock.now()) else time.date(Clock.now()) }
 
 fn refresh_date() -> Date {
   @today = current_date()
   @today
+}
+
+// Unlike `is_unreadable`, this also finds damage that the tab hasn't heard of.
+pub fn can_be_read() -> Bool {
+  @saved.read_again()
+  @saved_text.read_again()
+  not @is_unreadable
+}
+
+// Changes the newest saved desk. If that can't be read, it says so and returns none, since a desk
+// that's saved in its place could credit the same packs again.
+fn change<R: Owned, E>(make_change: pure fn(edit Desk) -> R fails E) -> R? fails E {
+  if can_be_read() { return @saved.change(make_change) }
+  toasts.show("Nothing can be changed until you start over.", kind: :warning)
+  none
 }
 
 // The deliveries are dated from the first visit, so they're saved even if it changes nothing.
@@ -37,8 +63,10 @@ task save_first_desk {
   if @saved.found is none and not @saved.is_unreadable { save() }
 }
 
-// Unlike `set`, this keeps whatever another tab has just saved.
+// Unlike `set`, this keeps whatever another tab has just saved. It also leaves alone what can't be
+// read, unless the change that's waiting to be saved is the Start over that replaces it.
 pub fn save() {
+  @saved_text.read_again()
   @saved.change(_ => {})
 }
 
@@ -50,23 +78,21 @@ task follow_the_date {
   }
 }
 
-pub fn add(goods: Goods) { @saved.change(desk => desk.add(goods)) }
+pub fn add(goods: Goods) -> Bool { change(desk => desk.add(goods)) is not none }
 
-pub fn correct(seen: Line, goods: Goods) -> Bool {
-  @saved.change(desk => desk.correct(seen, goods))
-}
+pub fn correct(seen: Line, goods: Goods) -> Bool? { change(desk => desk.correct(seen, goods)) }
 
 pub action remove(id: Int) {
   overlap if running
 
-  line = @saved.change(desk => desk.remove(id)) else return
+  some(some(line)) = change(desk => desk.remove(id)) else return
   if await toasts.show_with_button("Removed {line.goods.batch.label()}.", "Undo") {
-    add(line.goods)
+    _ = add(line.goods)
   }
 }
 
 pub fn load_sample() {
-  @saved.change(desk => {
+  _ = change(desk => {
     // Another tab or a double click may have filled it already.
     if not desk.crate.is_empty() { return }
     for goods in demo.sample_crate(desk.ledger) { desk.add(goods) }
@@ -74,19 +100,26 @@ pub fn load_sample() {
 }
 
 // Returns the new request's number.
-pub fn finish(agreed: [Portion], signed_by: Str) -> Int {
+pub fn finish(agreed: [Portion], signed_by: Str) -> Int? {
   date = refresh_date()
-  @saved.change(desk => desk.finish(agreed, signed_by, date))
+  change(desk => desk.finish(agreed, signed_by, date))
 }
 
-pub fn reopen(number: Int) -> Bool {
+pub fn reopen(number: Int) -> Bool? {
   date = refresh_date()
-  @saved.change(desk => desk.reopen(number, date))
+  change(desk => desk.reopen(number, date))
 }
 
 pub fn start_over() {
   // An Undo that's still on offer would bring back a line from the old crate.
   remove.stop()
   date = refresh_date()
-  @saved.change(desk => demo.renew(edit desk, date))
+  if can_be_read() {
+    _ = change(desk => demo.renew(edit desk, date))
+  } else {
+    // The numbers carry on from the last desk that this tab knew, if it knew one.
+    var desk = copy @saved.value
+    demo.renew(edit desk, date)
+    @saved.set(desk)
+  }
 }

@@ -25,12 +25,12 @@ pub view Declaration() {
       return
     }
 
-    number = state.finish(@agreed, @name) catch refusal {
+    finished = state.finish(@agreed, @name) catch refusal {
       @problem = advice(refusal)
       return
     }
 
-    router.replace("/returns/{number}")
+    if finished is some(number) { router.replace("/returns/{number}") }
   }
 
   <form aria-label="Declaration" on.submit={finish()}>

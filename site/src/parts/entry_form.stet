@@ -204,9 +204,10 @@ fn pick(chosen: Batch) {
 fn submit() {
   goods = @typed.goods() else return show_problems()
   if @correcting is some(seen) {
-    if not state.correct(seen, goods) { return drop_correction() }
+    is_corrected = state.correct(seen, goods) else return
+    if not is_corrected { return drop_correction() }
   } else {
-    state.add(goods)
+    if not state.add(goods) { return }
     toasts.show("Added {words.packs(goods.packs())} of {goods.batch.label()}.", duration: 3s)
   }
 

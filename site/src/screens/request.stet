@@ -78,7 +78,8 @@ action ask_to_reopen(number: Int) {
 
   detail = "Its packs go back in the crate. Throw away any labels that you've printed for it."
   if not await dialog.confirm("Reopen this return?", detail: detail, accept: "Reopen it") { return }
-  if state.reopen(number) {
+  is_reopened = state.reopen(number) else return
+  if is_reopened {
     router.push("/")
   } else {
     toasts.show("This return can no longer be reopened.", kind: :warning)
