@@ -8,6 +8,9 @@ import ../rules/products { Quantity }
 
 with test_tabs
 
+const reopen_first =
+  "This return can't be reopened until R-1044 is, since they have a batch in common."
+
 test "a finished return is kept, listed, and counted against the next" {
   tab = open_sample()
   finish(tab)
@@ -54,6 +57,66 @@ test "reopening the first of the day's returns keeps the second, and what's in t
   tab.visit("/returns")
   expect tab.texts(css("tbody a")) == ["R-1044", "R-1042", "R-1041"]
   expect tab.texts(css("tbody td"))[2..6] == ["Ada", "1", "3", "$9.87"]
+}
+
+test "two returns of one batch can only be reopened from the latest back" {
+  tab = open_tab("/")
+  for packs in [24, 10] {
+    tab.click("Crate")
+    add_packs(tab, "AMX-2417", packs)
+    finish(tab)
+  }
+
+  tab.visit("/returns/1043")
+  expect not tab.is_visible("Reopen") and tab.texts(css(".due dd")) == ["$100.80"]
+  expect tab.texts(css(".reopen-first")) == [reopen_first]
+  tab.click("Crate")
+  expect tab.is_visible("The crate is empty")
+  tab.visit("/returns/1044")
+  expect tab.texts(css(".due dd")) == ["$26.08"]
+
+  for number in [1044, 1043] {
+    tab.visit("/returns/{number}")
+    tab.click("Reopen")
+    tab.click("Reopen it")
+  }
+
+  expect tab.texts(css(".facts")).map(it => it.cut_text(" · ").0) == ["24 packs", "10 packs"]
+  expect tab.texts(css(".total")) == ["$126.88"]
+  tab.click(css(".line:first-child [aria-label='Remove AMX-2417']"))
+  expect tab.texts(css(".total")) == ["$42.00"]
+}
+
+test "a later return of another batch doesn't stand in the way of reopening" {
+  tab = open_tab("/")
+  add_packs(tab, "AMX-2417", 24)
+  finish(tab)
+  tab.click("Crate")
+  add_packs(tab, "OME-7731", 5)
+  finish(tab)
+  tab.visit("/returns/1043")
+  tab.click("Reopen")
+  tab.click("Reopen it")
+  expect tab.texts(css(".total")) == ["$100.80"]
+  tab.visit("/returns/1044")
+  expect tab.texts(css(".due dd")) == ["$14.75"]
+}
+
+test "reopening is refused if another tab returns the same batch while the page is asking" {
+  tab = open_tab("/")
+  add_packs(tab, "SER-5120", 2)
+  finish(tab)
+  tab.click("Reopen")
+  other = open_tab("/", browser: "another")
+  other.store(:local, "desk", tab.stored(:local, "desk"))
+  add_packs(other, "SER-5120", 3)
+  finish(other)
+  tab.store(:local, "desk", other.stored(:local, "desk"), is_heard: each(true, false))
+  tab.click("Reopen it")
+  expect tab.has_text(css("[data-kind=warning]"), reopen_first)
+  expect tab.stored(:local, "desk") == other.stored(:local, "desk")
+  tab.click("Returns")
+  expect tab.texts(css("tbody a")) == ["R-1044", "R-1043", "R-1042", "R-1041"]
 }
 
 test "a return can't be reopened after the pharmacy's midnight, even if the page asked before" {
