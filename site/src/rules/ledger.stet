@@ -47,11 +47,28 @@ pub type Ledger {
   claim every method except [start_over] {
     @deliveries == old @deliveries and @recalls == old @recalls
   }
+  // A return's credit and reasons rest on what its deliveries had left, so while it stands, nothing
+  // changes what the returns before it took from any delivery of its batches.
+  claim every method {
+    every request in @requests {
+      every line in request.lines {
+        every it in @deliveries {
+          if (old @requests).has(request) and it.batch == line.goods.batch {
+            returned_before(@requests, request, it) == returned_before(old @requests, request, it)
+          }
+        }
+      }
+    }
+  }
 
 pub Ledger is Json
 
 spec fn returned(requests: [Request], delivery: Delivery) -> Int {
   requests.sum(request => drawn(request.portions, delivery))
+}
+
+spec fn returned_before(requests: [Request], later: Request, delivery: Delivery) -> Int {
+  requests.sum(it => if it.number < later.number { drawn(it.portions, delivery) } else { 0 })
 }
 
 spec fn accounts_for_its_lines(request: Request) -> Bool {

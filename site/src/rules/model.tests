@@ -143,6 +143,15 @@ fn compare(real: Desk, model: Model) {
   for at, request in real.ledger.requests { agree(request.portions, model.returns[at].decisions) }
 }
 
+// Each return is just what it would be if those that were reopened had never been made. Its reasons
+// are worked out from its portions, so they're right too.
+fn check_returns_afresh(ledger: Ledger) {
+  var afresh = Ledger(ledger.deliveries, ledger.recalls)
+  for it in ledger.requests { _ = afresh.file(it.lines, it.signed_by, it.date) }
+
+  expect afresh.requests.map(it => it.portions) == ledger.requests.map(it => it.portions)
+}
+
 fn any_quantity() -> Quantity {
   Quantity { cases: sim.one_of([0, 0, 0, 1]), loose: 1 + Sim.below(5) }
 }
@@ -193,6 +202,7 @@ fn take_a_step(edit real: Desk, edit model: Model, stocks: [Stock]) {
     :reopen => {
       number = model.next_number - Sim.below(4)
       expect real.reopen(number, model.date) == model.reopen(number)
+      check_returns_afresh(real.ledger)
     }
     :wait =>
       model.date = model.date.plus_days(sim.one_of([1, 1, 9, 45])) else panic("that's a date")
