@@ -86,11 +86,17 @@ pub fn Desk.finish(edit self, shown: [Portion], signed_by: Str, today: Date) -> 
 }
 
 // By the next day, its boxes are taken to have been collected.
-pub fn can_reopen(request: Request, today: Date) -> Bool { request.date == today }
+pub fn is_still_here(request: Request, today: Date) -> Bool { request.date == today }
 
-// Withdraws a request, and puts its lines back in the crate. Returns false if it's too late.
+// Withdraws a request, and puts its lines back in the crate. Returns false if it's too late, or if
+// a later return has to be reopened first.
 pub fn Desk.reopen(edit self, number: Int, today: Date) -> Bool {
-  claim result == any it in old @ledger.requests { it.number == number and it.date == today }
+  claim result == any it in old @ledger.requests {
+    it.number == number
+      and it.date == today
+      and every later in old @ledger.requests { not later.follows_on(it) }
+  }
+
   claim if not result { identical(self, old self) }
   claim if result {
     @ledger.requests == (old @ledger.requests).filter(it => it.number != number)
@@ -105,7 +111,8 @@ pub fn Desk.reopen(edit self, number: Int, today: Date) -> Bool {
   }
 
   request = @ledger.request(number) else return false
-  if not can_reopen(request, today) { return false }
+  if not is_still_here(request, today) { return false }
+  if @ledger.to_reopen_before(request) is not none { return false }
   @ledger.withdraw(number)
   for line in request.lines { @add(line.goods) }
 

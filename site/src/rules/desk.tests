@@ -1,3 +1,4 @@
+import ./batches { Batch }
 import ./goods { Seal }
 import ./portions { total_credit }
 import ./samples { days_ago, delivered, sound, today }
@@ -9,6 +10,10 @@ fn desk_with(packs: Int) -> Desk {
 }
 
 fn sign(edit desk: Desk) -> Int { desk.finish(desk.portions(today), "Ada", today) }
+
+fn of_batch(serial: u8, packs: Int = 1) -> Goods {
+  Goods { ..sound(packs), batch: Batch { ..sound().batch, serial } }
+}
 
 test "a finished return counts against the next one" {
   var desk = desk_with(7)
@@ -38,9 +43,11 @@ test "reopening frees the packs, only once and only on the same day" {
 }
 
 test "reopening one of the day's returns leaves the others as they were" {
-  var desk = Desk(Ledger([delivered(14, 10)], []))
-  for packs in [1, 2, 3] {
-    desk.add(sound(packs))
+  serials: List<u8> = [1, 2, 3]
+  deliveries = serials.map(it => Delivery { ..delivered(it, 10), batch: of_batch(it).batch })
+  var desk = Desk(Ledger(deliveries, []))
+  for serial in serials {
+    desk.add(of_batch(serial, packs: serial))
     _ = sign(edit desk)
   }
 
@@ -48,6 +55,38 @@ test "reopening one of the day's returns leaves the others as they were" {
   reopened = others.remove(each(0..3))
   expect desk.reopen(reopened.number, today)
   expect desk.ledger.requests == others
+}
+
+test "the latest return with a batch in common has to be reopened first, even if its packs stayed" {
+  var desk = desk_with(1)
+
+  // Batches 1 to 3 were never delivered, so their packs stay unless they're opened.
+  desk.add(of_batch(1))
+  first = sign(edit desk)
+  for goods in [sound(), of_batch(1), of_batch(2)] {
+    desk.add(goods)
+    desk.add(Goods { ..of_batch(3), seal: :opened })
+    _ = sign(edit desk)
+  }
+
+  before = copy desk
+  expect not desk.reopen(first, today) and desk == before
+  expect desk.ledger.requests.map(it => desk.ledger.to_reopen_before(it)?.number)
+    == [1043, 1044, 1044, none]
+}
+
+test "a return that an earlier version left wrongly matched can still be read" {
+  var desk = desk_with(10)
+  _ = sign(edit desk)
+  desk.add(Goods { ..sound(), seal: :opened })
+  _ = sign(edit desk)
+
+  // This cuts out the first return, which had taken the whole delivery.
+  text = json.encode(desk)
+  (first, second) = (`{"number":1041`, `{"number":1042`)
+  rest = text.cut_text(second).1 else panic("it was filed")
+  read = json.decode<Desk>("{text.cut_text(first).0}{second}{rest}")
+  expect read.ledger.requests == desk.ledger.requests[1..]
 }
 
 test "reopening puts a return's goods after what's already in the crate" {

@@ -20,6 +20,13 @@ pub data Request {
 
 pub fn Request.label(self) -> Text { "R-{@number}" }
 
+// A later return of the same batch was matched against what the earlier one had left.
+pub spec fn Request.follows_on(self, earlier: Request) -> Bool {
+  @number > earlier.number and any line in @lines {
+    any other in earlier.lines { line.goods.batch == other.goods.batch }
+  }
+}
+
 pub type Ledger {
   pub readonly deliveries: List<Delivery>,
   pub readonly recalls: List<Recall>,
@@ -101,6 +108,19 @@ pub fn Ledger.request(self, number: Int) -> Request? {
   @requests.first_where(request => request.number == number)
 }
 
+// The latest of the returns that have to be reopened before this one can be.
+pub fn Ledger.to_reopen_before(self, request: Request) -> Request? {
+  claim if result is some(found) { @requests.has(found) and found.follows_on(request) }
+  claim every it in @requests {
+    if it.follows_on(request) { result is some(found) and found.number >= it.number }
+  }
+
+  batches = request.lines.map(line => line.goods.batch)
+  @requests.last_where(
+    it => it.number > request.number and it.lines.any(line => batches.has(line.goods.batch))
+  )
+}
+
 // Returns the new request's number.
 pub fn Ledger.file(edit self, lines: [Line], signed_by: Str, date: Date) -> Int {
   claim result == old @next_number
@@ -118,6 +138,9 @@ pub fn Ledger.file(edit self, lines: [Line], signed_by: Str, date: Date) -> Int 
 }
 
 pub fn Ledger.withdraw(edit self, number: Int) {
+  proved require every it in @requests {
+    every later in @requests { not (it.number == number and later.follows_on(it)) }
+  }
   claim @requests == (old @requests).filter(it => it.number != number)
 
   at = @requests.find_where(request => request.number == number) else return

@@ -121,6 +121,11 @@ fn Model.finish(edit self) -> Int? {
 
 fn Model.reopen(edit self, number: Int) -> Bool {
   at = @returns.find_where(it => it.number == number and it.date == @date) else return false
+  batches = @returns[at].entries.map(entry => entry.stock.batch())
+  for later in @returns[at + 1..] {
+    if later.entries.any(entry => batches.has(entry.stock.batch())) { return false }
+  }
+
   reopened = @returns.remove(at)
   @crate.extend(reopened.entries)
   @unreturned.append(reopened.decisions.filter_map(it => it.matched))

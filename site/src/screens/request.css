@@ -2,5 +2,5 @@
 .signature { border-bottom: 1px solid var(--border); font: italic 1.75rem var(--font-heading); overflow-wrap: anywhere }
 
 @media print {
-  header { display: none }
+  header, .reopen-first { display: none }
 }

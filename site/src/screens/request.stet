@@ -29,6 +29,8 @@ view RequestScreen(number: Int) at "/returns/{number}" in Layout {
 }
 
 view Finished(request: Request) {
+  in_the_way = to_reopen_first(request.number)
+
   <header>
     <hgroup>
       <h1>"Return {request.label()}"</h1>
@@ -38,7 +40,7 @@ view Finished(request: Request) {
       </p>
     </hgroup>
     <div class="row">
-      if desk.can_reopen(request, state.today) {
+      if desk.is_still_here(request, state.today) and in_the_way is none {
         <button class="ghost" on.click={ask_to_reopen(request.number)}>
           <Icon name={icons.undo_2}/>"Reopen"
         </button>
@@ -50,6 +52,7 @@ view Finished(request: Request) {
       }
     </div>
   </header>
+  if in_the_way is some(later) { <p class="muted reopen-first">{why_not_yet(later)}</p> }
 
   // A return that isn't saved would stop counting against its deliveries, so it mustn't be sent.
   if state.is_unsaved {
@@ -73,6 +76,20 @@ view Finished(request: Request) {
   </div>
 }
 
+// It's none if the return is gone or too old, since reopening another wouldn't help then.
+fn to_reopen_first(number: Int) -> Request? {
+  request = try state.ledger.request(number)
+  if desk.is_still_here(request, state.today) {
+    state.ledger.to_reopen_before(request)
+  } else {
+    none
+  }
+}
+
+fn why_not_yet(later: Request) -> Text {
+  "This return can't be reopened until {later.label()} is, since they have a batch in common."
+}
+
 action ask_to_reopen(number: Int) {
   skip if running
 
@@ -81,6 +98,8 @@ action ask_to_reopen(number: Int) {
   is_reopened = state.reopen(number) else return
   if is_reopened {
     router.push("/")
+  } else if to_reopen_first(number) is some(later) {
+    toasts.show(why_not_yet(later), kind: :warning)
   } else {
     toasts.show("This return can no longer be reopened.", kind: :warning)
   }

@@ -44,7 +44,7 @@ test "reopening the first of the day's returns keeps the second, and what's in t
   add_packs(tab, "SER-5120", 2)
   finish(tab)
   other = open_tab("/")
-  add_packs(other, "SER-5120", 3)
+  add_packs(other, "AMX-2417", 3)
   finish(other)
   other.click("Crate")
 
@@ -56,7 +56,7 @@ test "reopening the first of the day's returns keeps the second, and what's in t
   expect tab.texts(css(".portion .credit")) == ["$6.58", "$2.95"]
   tab.visit("/returns")
   expect tab.texts(css("tbody a")) == ["R-1044", "R-1042", "R-1041"]
-  expect tab.texts(css("tbody td"))[2..6] == ["Ada", "1", "3", "$9.87"]
+  expect tab.texts(css("tbody td"))[2..6] == ["Ada", "1", "3", "$12.60"]
 }
 
 test "two returns of one batch can only be reopened from the latest back" {
