@@ -1,6 +1,7 @@
 import calls { CallError }
 import widgets/dialog
 import ./layout { Layout }
+import ./parts/entry_form
 import ./rules/ledger { Ledger }
 import ./screens/crate
 import ./screens/deliveries
@@ -18,6 +19,16 @@ claim never uses Ledger.start_over except [state.start_over]
 
 // A new ledger would begin the returns' numbers again, so only a first visit makes one.
 claim never uses Ledger.new except [state.first_visit_desk]
+
+// A change can't go around `state.change`, and so write this tab's desk over another's work.
+claim never uses Storage.set except [
+  state.change,
+  state.save,
+  state.replace_unreadable,
+  entry_form.keep_drafts,
+]
+
+claim never uses state.replace_unreadable except [state.start_over]
 
 view NotFound(error: CallError) at else in Layout {
   <title>"Not found"</title>

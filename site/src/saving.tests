@@ -1,5 +1,7 @@
 // What each change to the desk does to saved data that this tab didn't write.
+import json
 import test_tabs { BrowserTab, css, open_blank_tab, open_tab }
+import ./rules/desk { Desk }
 import ./screens/steps { add_packs }
 
 with test_tabs
@@ -44,6 +46,53 @@ fn open_before(change: Change, kind: Tab) -> BrowserTab {
   expect tab.count(css(".unsaved")) == if kind == :unsaved { 1 } else { 0 }
   tab.set_storage_full(false)
   tab
+}
+
+// Another tab finishes the crate with these packs added, and this one doesn't hear of it.
+fn finish_unheard(tab: BrowserTab, batch: Str, packs: Int) {
+  other = open_blank_tab(browser: "another")
+  other.store(:local, "desk", tab.stored(:local, "desk"))
+  other.visit("/")
+  add_packs(other, batch, packs)
+  steps.finish(other)
+  tab.store(:local, "desk", other.stored(:local, "desk"), is_heard: false)
+}
+
+fn saved_desk(tab: BrowserTab) -> Desk {
+  json.decode<Desk>(tab.stored(:local, "desk") else panic("it was saved"))
+}
+
+test "packs that another tab has returned don't earn again in one that didn't hear of it" {
+  tab = open_tab("/")
+  other = open_tab("/", browser: "another")
+  other.click("Try a sample crate")
+  steps.finish(other)
+  tab.store(:local, "desk", other.stored(:local, "desk"), is_heard: false)
+  add_packs(tab, "APX-1188", 3)
+  expect tab.texts(css(".portion .credit")) == ["$0.00"]
+  tab.visit("/returns")
+  expect tab.texts(css("tbody a")) == ["R-1043", "R-1042", "R-1041"]
+}
+
+test "no change erases what another tab has saved" {
+  set_time_limit(120s)
+  change = each(Change.all)
+  kind = each(Tab.not_hearing, Tab.unsaved)
+  tab = open_before(change, kind)
+  finish_unheard(tab, "APX-1188", 3)
+  before = saved_desk(tab)
+  theirs = before.ledger.requests.last() else panic("it was finished")
+  tab.click(change.button)
+
+  after = saved_desk(tab)
+  if kind == :unsaved {
+    expect after == before and tab.count(css(".unsaved")) == 1
+  } else if change == :start_over {
+    // That's meant to erase their return, but not to give its number to another.
+    expect after.ledger.requests.map(it => it.number) == [theirs.number + 1, theirs.number + 2]
+  } else {
+    expect after.ledger.requests.has(theirs)
+  }
 }
 
 test "damaged data stops all work until Start over, which warns about old labels" {

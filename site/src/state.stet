@@ -117,9 +117,13 @@ pub fn start_over() {
   if can_be_read() {
     _ = change(desk => demo.renew(edit desk, date))
   } else {
-    // The numbers carry on from the last desk that this tab knew, if it knew one.
-    var desk = copy @saved.value
-    demo.renew(edit desk, date)
-    @saved.set(desk)
+    replace_unreadable(date)
   }
+}
+
+// The numbers carry on from the last desk that this tab knew, if it knew one.
+fn replace_unreadable(date: Date) {
+  var desk = copy @saved.value
+  demo.renew(edit desk, date)
+  @saved.set(desk)
 }

@@ -141,6 +141,7 @@ pub fn Ledger.withdraw(edit self, number: Int) {
   proved require every it in @requests {
     every later in @requests { not (it.number == number and later.follows_on(it)) }
   }
+
   claim @requests == (old @requests).filter(it => it.number != number)
 
   at = @requests.find_where(request => request.number == number) else return
