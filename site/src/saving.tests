@@ -95,6 +95,26 @@ test "no change erases what another tab has saved" {
   }
 }
 
+test "saving again doesn't erase a return that another tab has finished meanwhile" {
+  tab = open_tab("/")
+  tab.set_storage_full(true)
+  add_packs(tab, "OME-7731", 1)
+  tab.set_storage_full(false)
+  if each(true, false) {
+    other = open_tab("/")
+    add_packs(other, "APX-1188", 3)
+    steps.finish(other)
+  } else {
+    finish_unheard(tab, "APX-1188", 3)
+  }
+
+  tab.click("Try saving again")
+  tab.reload()
+  tab.click("Returns")
+  expect tab.texts(css("tbody a")) == ["R-1043", "R-1042", "R-1041"]
+  expect tab.texts(css("tbody td"))[2..6] == ["Ada", "1", "3", "$143.64"]
+}
+
 test "damaged data stops all work until Start over, which warns about old labels" {
   tab = open_tab("/")
   add_packs(tab, "APX-1188", 3)
