@@ -1,7 +1,7 @@
 // The entry that's open in the form, and those that were interrupted and are waiting for it.
 import json { Json }
 import ./entry { Entry }
-import ./rules/goods { Line }
+import ./rules/goods { History, Line, Seal }
 
 // New packs, or a correction to `correcting`, which is the line as it was when that began.
 pub data Draft { typed: Entry = Entry {}, correcting: Line? = none }
@@ -10,9 +10,19 @@ pub fn Draft.of(line: Line) -> Draft {
   Draft { typed: Entry.from_goods(line.goods), correcting: line }
 }
 
+fn Draft.start(self) -> Entry {
+  if @correcting is some(line) { Entry.from_goods(line.goods) } else { Entry {} }
+}
+
 pub fn Draft.has_changes(self) -> Bool {
-  start = if @correcting is some(line) { Entry.from_goods(line.goods) } else { Entry {} }
-  Entry { ..@typed, suggested_expiry: "" } != start
+  // A change to any field that a person fills in counts, and nothing else does.
+  claim result == (filled_in(@typed) != filled_in(@start()))
+
+  Entry { ..@typed, suggested_expiry: "" } != @start()
+}
+
+spec fn filled_in(entry: Entry) -> (Text, Text, Text, Text, Seal?, History?) {
+  (entry.batch, entry.expiry, entry.cases, entry.loose, entry.seal, entry.history)
 }
 
 pub data Drafts { open: Draft = Draft {}, waiting: List<Draft> = [] }

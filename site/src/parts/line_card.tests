@@ -67,6 +67,26 @@ test "a correction that's interrupted comes back, and is pointed out until it's 
   expect tab.texts(css(".total")) == ["$403.73"] and tab.value("Batch number") == ""
 }
 
+test "an interrupted correction comes back, whichever one field it changed" {
+  tab = open_sample()
+  tab.click("Correct INS-3306")
+
+  // A choice has nothing to type.
+  (field, typed) = each(
+    ("Batch number", "INS-3291"),
+    ("Expiry", "01/2027"),
+    ("Full cases", "2"),
+    ("Loose packs", "3"),
+    ("Damaged", ""),
+    ("Got too warm or cold", ""),
+  )
+  if typed == "" { tab.click(field) } else { tab.type(field, typed) }
+  tab.click("Correct AMX-2417")
+  tab.click("Cancel")
+  expect tab.texts(css(".correcting .batch")) == ["INS-3306"]
+  expect if typed == "" { tab.is_checked(field) } else { tab.value(field) == typed }
+}
+
 test "a correction ends if another tab removes its line" {
   tab = open_sample()
   tab.click("Correct AMX-2417")
