@@ -41,7 +41,8 @@ view StorageProblems() {
   if state.is_unreadable {
     <p class="alert danger unreadable" role="alert">
       "What was saved here couldn't be read, so your crate and your own returns are missing. "
-      "Nothing can be changed, and Start over is the way on. It's at the foot of this page."
+      "Nothing can be changed, and Start over is the way on. "
+      <button class="link" on.click={ask_to_start_over()}>"Start over"</button>
     </p>
   }
   if state.is_unsaved {

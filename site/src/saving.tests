@@ -189,3 +189,14 @@ test "saving again replaces damaged data only to complete a Start over" {
   tab.reload()
   expect tab.count(css(".unreadable")) == 0 and tab.is_visible("The crate is empty")
 }
+
+test "the warning has its own Start over, since on a phone a notice can cover the other" {
+  tab = open_tab("/")
+  tab.resize(360, 740)
+  tab.store(:local, "desk", "damaged")
+  tab.click("Try a sample crate")
+  tab.click("Start over")
+  expect not tab.overflows_horizontally(css("html"))
+  tab.click("Erase them")
+  expect tab.count(css(".unreadable")) == 0
+}
