@@ -3,7 +3,8 @@ import json { Json }
 import time { Date }
 import ./batches { Recall }
 import ./goods { Delivery, Goods, Line }
-import ./ledger { Ledger, Request }
+import ./ledger { Ledger, Request, with_note }
+import ./notes { Note }
 import ./portions { Portion }
 
 pub type Refusal = out_of_date | nothing_to_send | unsigned
@@ -17,8 +18,8 @@ pub type Desk { pub readonly ledger: Ledger, pub readonly crate: List<Line>, nex
   claim every line in @crate { line.id < @next_id }
   // An id isn't used again, since another tab may still be showing its line.
   claim every method { @next_id >= old @next_id }
-  // Only these three touch the returns, whatever methods are added later.
-  claim every method except [finish, reopen, start_over] { @ledger == old @ledger }
+  // Only these touch the returns, whatever methods are added later.
+  claim every method except [finish, reopen, record_note, start_over] { @ledger == old @ledger }
   claim every method except [start_over] {
     @ledger.deliveries == old @ledger.deliveries and @ledger.recalls == old @ledger.recalls
   }
@@ -88,12 +89,13 @@ pub fn Desk.finish(edit self, shown: [Portion], signed_by: Str, today: Date) -> 
 // By the next day, its boxes are taken to have been collected.
 pub fn is_still_here(request: Request, today: Date) -> Bool { request.date == today }
 
-// Withdraws a request, and puts its lines back in the crate. Returns false if it's too late, or if
-// a later return has to be reopened first.
+// Withdraws a request, and puts its lines back in the crate. Returns false if it's too late, if it
+// has a note, or if a later return has to be reopened first.
 pub fn Desk.reopen(edit self, number: Int, today: Date) -> Bool {
   claim result == any it in old @ledger.requests {
     it.number == number
       and it.date == today
+      and it.notes.is_empty()
       and every later in old @ledger.requests { not later.follows_on(it) }
   }
 
@@ -111,12 +113,27 @@ pub fn Desk.reopen(edit self, number: Int, today: Date) -> Bool {
   }
 
   request = @ledger.request(number) else return false
-  if not is_still_here(request, today) { return false }
+  if not is_still_here(request, today) or not request.notes.is_empty() { return false }
   if @ledger.to_reopen_before(request) is not none { return false }
   @ledger.withdraw(number)
   for line in request.lines { @add(line.goods) }
 
   true
+}
+
+pub fn Desk.record_note(edit self, seen: Request, note: Note) {
+  claim succeeds == any it in old @ledger.requests {
+    it.as_filed() == seen.as_filed() and note.can_follow(it.notes, it.portions)
+  }
+
+  claim if fails { identical(self, old self) }
+  claim if succeeds {
+    @ledger.requests == with_note(old @ledger.requests, seen.number, note)
+  }
+
+  claim @crate == old @crate
+
+  @ledger.record(seen, note)
 }
 
 pub fn Desk.start_over(edit self, deliveries: [Delivery], recalls: [Recall]) {

@@ -4,8 +4,9 @@ import time { Date }
 import ./batches { Recall }
 import ./goods { Delivery, Line }
 import ./matching { Books }
+import ./notes { Note }
 import ./portions { Portion }
-import ./promises { drawn, is_justified, packs_entered, packs_of_line }
+import ./promises { answers_fit, came_back, drawn, is_justified, packs_entered, packs_of_line }
 
 const first_number = 1041
 
@@ -16,9 +17,25 @@ pub data Request {
   signed_by: Text,
   lines: List<Line>,
   portions: List<Portion>,
+  notes: List<Note> = [],
 }
 
 pub fn Request.label(self) -> Text { "R-{@number}" }
+
+// The return as it was signed, which no note changes.
+pub fn Request.as_filed(self) -> Request { Request { ..self, notes: [] } }
+
+// Its portions, less the packs that are back with the pharmacy.
+fn Request.still_out(self) -> List<Portion> {
+  claim every it: Delivery { drawn(result, it) == counted(self, it) }
+
+  var out = copy @portions
+  for note in @notes {
+    for answer in note.answers { out[answer.row].packs -= answer.back }
+  }
+
+  out
+}
 
 // A later return of the same batch was matched against what the earlier one had left.
 pub spec fn Request.follows_on(self, earlier: Request) -> Bool {
@@ -33,7 +50,8 @@ pub type Ledger {
   pub readonly requests: List<Request>,
   next_number: Int,
 }
-  // No delivery is credited for more packs than it contained, counting every return.
+  // No delivery has more packs counting against it than it contained. Those are all the packs that
+  // the returns took from it, less any that a note says are back.
   // allow(slow-guard): It's read from this browser's own storage, and has a score of deliveries.
   claim every it in @deliveries { returned(@requests, it) <= it.packs() }
   // allow(slow-guard): The same goes for this.
@@ -43,6 +61,8 @@ pub type Ledger {
   // A return's lines, which reopening gives back, are exactly the packs that it decided on.
   // allow(slow-guard): A crate is entered by hand.
   claim every request in @requests { accounts_for_its_lines(request) }
+  // allow(slow-guard): So are its notes.
+  claim every request in @requests { answers_fit(request.notes, request.portions) }
   // No two returns have the same number, and none has a number that's still to be given out.
   // allow(slow-guard): A pharmacy makes a few returns a week.
   claim every later in 0..@requests.size {
@@ -54,13 +74,22 @@ pub type Ledger {
   claim every method except [start_over] {
     @deliveries == old @deliveries and @recalls == old @recalls
   }
+  // Only its notes ever change in a finished return.
+  claim every method {
+    every now in @requests {
+      every was in old @requests {
+        if was.number == now.number { was.as_filed() == now.as_filed() }
+      }
+    }
+  }
   // A return's credit and reasons rest on what its deliveries had left, so while it stands, nothing
-  // changes what the returns before it took from any delivery of its batches.
+  // changes what the returns before it were matched to, in any delivery of its batches.
   claim every method {
     every request in @requests {
       every line in request.lines {
         every it in @deliveries {
-          if (old @requests).has(request) and it.batch == line.goods.batch {
+          if it.batch == line.goods.batch
+              and any was in old @requests { was.number == request.number } {
             returned_before(@requests, request, it) == returned_before(old @requests, request, it)
           }
         }
@@ -71,7 +100,11 @@ pub type Ledger {
 pub Ledger is Json
 
 spec fn returned(requests: [Request], delivery: Delivery) -> Int {
-  requests.sum(request => drawn(request.portions, delivery))
+  requests.sum(request => counted(request, delivery))
+}
+
+spec fn counted(request: Request, delivery: Delivery) -> Int {
+  drawn(request.portions, delivery) - came_back(request.notes, request.portions, delivery)
 }
 
 spec fn returned_before(requests: [Request], later: Request, delivery: Delivery) -> Int {
@@ -94,7 +127,7 @@ pub fn Ledger.books(self, today: Date) -> Books {
   claim every it: Delivery { drawn(result.earlier, it) == returned(@requests, it) }
 
   var earlier = List<Portion>()
-  for request in @requests { earlier.extend(request.portions) }
+  for request in @requests { earlier.append(request.still_out()) }
 
   Books { deliveries: @deliveries, recalls: @recalls, earlier, today }
 }
@@ -130,6 +163,7 @@ pub fn Ledger.file(edit self, lines: [Line], signed_by: Str, date: Date) -> Int 
     and filed.date == date
     and filed.signed_by == signed_by
     and filed.lines == lines
+    and filed.notes.is_empty()
 
   portions = @books(date).assess(lines)
   @requests.push(Request { number: @next_number, date, signed_by, lines, portions })
@@ -138,6 +172,7 @@ pub fn Ledger.file(edit self, lines: [Line], signed_by: Str, date: Date) -> Int 
 }
 
 pub fn Ledger.withdraw(edit self, number: Int) {
+  proved require every it in @requests { it.number != number or it.notes.is_empty() }
   proved require every it in @requests {
     every later in @requests { not (it.number == number and later.follows_on(it)) }
   }
@@ -146,6 +181,29 @@ pub fn Ledger.withdraw(edit self, number: Int) {
 
   at = @requests.find_where(request => request.number == number) else return
   _ = @requests.remove(at)
+}
+
+// `seen` is the return that the note was filled in for, whatever notes it had then.
+pub fn Ledger.record(edit self, seen: Request, note: Note) {
+  claim succeeds == any it in old @requests {
+    it.as_filed() == seen.as_filed() and note.can_follow(it.notes, it.portions)
+  }
+
+  claim if fails { identical(self, old self) }
+  claim if succeeds { @requests == with_note(old @requests, seen.number, note) }
+
+  at = @requests.find_where(it => it.as_filed() == seen.as_filed())
+    else fail notes.Refusal.no_return
+  note.check(@requests[at].notes, @requests[at].portions)
+  @requests[at].notes.push(note)
+}
+
+pub spec fn with_note(requests: [Request], number: Int, note: Note) -> [Request] {
+  requests.map(it => if it.number == number {
+    Request { ..it, notes: it.notes + [note] }
+  } else {
+    it
+  })
 }
 
 pub fn Ledger.start_over(edit self, deliveries: [Delivery], recalls: [Recall]) {

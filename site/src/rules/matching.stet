@@ -7,7 +7,7 @@ import ./portions { Portion, Source, packs_from }
 import ./promises { drawn, is_justified, is_same_stock, packs_entered, packs_of_line }
 import ./published
 
-// All that a crate is judged against. `earlier` has what has already been sent back.
+// All that a crate is judged against. `earlier` has what has been sent, and isn't back.
 pub data Books {
   deliveries: List<Delivery>,
   recalls: List<Recall>,

@@ -1,8 +1,9 @@
-// The words that the claims about matching are written in. They only run when a saved ledger is
-// read, to check it.
+// The words that the claims about matching and notes are written in. They only run when a saved
+// ledger is read, to check it.
 import time { Date }
 import ./batches { Recall }
 import ./goods { Delivery, Goods, Line }
+import ./notes { Note }
 import ./portions { Portion }
 import ./published
 
@@ -43,4 +44,41 @@ pub spec fn is_justified(
   deliveries.has(source.delivery)
     and is_same_stock(goods, source.delivery, today)
     and published.percent(goods, portion.grade, source.delivery.date, today) == source.percent
+}
+
+pub spec fn is_sent(portions: [Portion], row: Int) -> Bool {
+  portions.get(row) is some(portion) and published.bin(portion) != :stays
+}
+
+// How many of a row's packs the notes say were credited, refused or back.
+pub spec fn answered(notes: [Note], row: Int) -> Int {
+  notes.sum(note => note.answers.sum(it => if it.row == row {
+    it.credited + it.refused + it.back
+  } else {
+    0
+  }))
+}
+
+// No pack is answered for twice, and none that stayed at the pharmacy is answered for at all.
+pub spec fn answers_fit(notes: [Note], portions: [Portion]) -> Bool {
+  every note in notes {
+    every it in note.answers {
+      is_sent(portions, it.row) and answered(notes, it.row) <= portions[it.row].packs
+    }
+  }
+}
+
+// How many of the packs that the portions took from the delivery are back with the pharmacy.
+pub spec fn came_back(notes: [Note], portions: [Portion], delivery: Delivery) -> Int {
+  notes.sum(note => note.answers.sum(it => if is_from(portions, it.row, delivery) {
+    it.back
+  } else {
+    0
+  }))
+}
+
+spec fn is_from(portions: [Portion], row: Int, delivery: Delivery) -> Bool {
+  portions.get(row) is some(portion)
+    and portion.source is some(source)
+    and source.delivery == delivery
 }

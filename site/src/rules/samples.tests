@@ -2,6 +2,7 @@
 import time { Date, YearMonth }
 import ./batches { Batch, Recall }
 import ./goods { Delivery, Goods, Line }
+import ./notes { Answer, Note }
 import ./products { Quantity }
 
 pub const today = Date { year: 2027, month: 3, day: 31 }
@@ -45,3 +46,5 @@ pub fn delivered(age: Int, packs: Int, paid: u32 = 400) -> Delivery {
 pub fn lines_of(crate: [Goods]) -> List<Line> {
   List.filled_by(crate.size, id => Line { id, goods: crate[id] })
 }
+
+pub fn note_of(number: Str, answers: [Answer]) -> Note { Note { number, date: today, answers } }

@@ -1,0 +1,103 @@
+import json
+import ./desk { Desk }
+import ./ledger { Ledger, Request }
+import ./portions { total_credit }
+import ./samples { delivered, note_of, sound, today }
+
+// Of its twelve packs, row 0 has the ten that were delivered, and row 1 the two that stayed.
+fn desk_with_a_return() -> Desk {
+  var desk = Desk(Ledger([delivered(14, 10)], []))
+  _ = send(edit desk, 12)
+  desk
+}
+
+fn send(edit desk: Desk, packs: Int) -> Int {
+  desk.add(sound(packs))
+  desk.finish(desk.portions(today), "Ada", today) catch _ { panic("some can be sent") }
+}
+
+fn first(desk: Desk) -> Request { desk.ledger.requests[0] }
+
+fn record(edit desk: Desk, number: Str, answers: [Answer]) {
+  desk.record_note(first(desk), note_of(number, answers))
+}
+
+test "a note that's refused says why, and changes nothing" {
+  var desk = desk_with_a_return()
+  record(edit desk, "É-1", [Answer { row: 0, credited: 3, refused: 2, back: 1 }])
+  one = Answer { row: 0, credited: 1 }
+  cases: List<(Text, List<Answer>, Refusal)> = [
+    (" \u{a0}", [one], :blank_number),
+    (" é-1\u{a0}", [one], :number_used),
+    ("2", [], :nothing_answered),
+    ("2", [Answer { row: 0 }], :nothing_answered),
+    ("2", [one, Answer { row: 1, amount: 1 }], :not_sent(1)),
+    ("2", [Answer { row: 2, back: 1 }], :not_sent(2)),
+    ("2", [Answer { row: 0, credited: 2, refused: 2, back: 1 }], :too_many(0)),
+    ("2", [one, Answer { row: 0, back: 4 }], :too_many(0)),
+  ]
+
+  before = copy desk
+  for (number, answers, why) in cases {
+    refusal: Refusal? = {
+      record(edit desk, number, answers)
+      none
+    } catch it {
+      it
+    }
+
+    expect refusal == why and desk == before
+  }
+
+  record(edit desk, "2", [Answer { row: 0, credited: 2, refused: 1, back: 1 }])
+  record(edit desk, "3", [Answer { row: 0, amount: 1 }])
+  expect first(desk).notes.map(it => it.number) == ["É-1", "2", "3"]
+}
+
+test "a note is never put on another return that has come to have the same number" {
+  var desk = Desk(Ledger([delivered(14, 10)], []))
+  expect send(edit desk, 3) == 1041
+  note = note_of("1", [Answer { row: 0, back: 1 }])
+  expect desk.record_note(first(desk_with_a_return()), note) fails Refusal.no_return
+}
+
+test "only the packs that are back can be returned again, and the first return stays as it was" {
+  var desk = desk_with_a_return()
+  filed = copy first(desk)
+  record(edit desk, "1", [Answer { row: 0, credited: 4, refused: 3, back: 2 }])
+  desk.add(sound(5))
+  expect total_credit(desk.portions(today)) == 2 * 400
+  expect first(desk).as_filed() == filed
+}
+
+test "a return that has a note can't be reopened" {
+  var desk = desk_with_a_return()
+  record(edit desk, "1", [Answer { row: 0, amount: 1 }])
+  before = copy desk
+  expect not desk.reopen(1041, today) and desk == before
+}
+
+test "a desk that was saved before there were notes is read, and has none" {
+  desk = desk_with_a_return()
+  text = json.encode(desk).replace(`,"notes":[]`, "")
+  expect not text.contains("notes") and json.try_decode<Desk>(text) == desk
+}
+
+test "saved notes are read back, unless they break a rule" {
+  var desk = desk_with_a_return()
+  record(edit desk, "1", [Answer { row: 0, credited: 7, back: 2, amount: 2800 }])
+  record(edit desk, "2", [Answer { row: 0, amount: 5 }])
+  _ = send(edit desk, 2)
+  text = json.encode(desk)
+  expect json.try_decode<Desk>(text) == desk
+
+  damaged = each(
+    text.replace(`"credited":7`, `"credited":9`),
+    text.replace(`"credited":7`, `"credited":-1`),
+    text.replace(`"back":2`, `"back":1`),
+    text.replace(`"row":0,"credited":0`, `"row":1,"credited":0`),
+    text.replace(`"row":0,"credited":0`, `"row":2,"credited":0`),
+    text.replace(`"amount":2800`, `"amount":10000000`),
+  )
+  expect json.try_decode<Desk>(damaged) is none
+}
