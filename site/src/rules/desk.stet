@@ -3,7 +3,7 @@ import json { Json }
 import time { Date }
 import ./batches { Recall }
 import ./goods { Delivery, Goods, Line }
-import ./ledger { Ledger, Request, with_note }
+import ./ledger { Ledger, Request, with_note, without_note }
 import ./notes { Note }
 import ./portions { Portion }
 
@@ -19,7 +19,9 @@ pub type Desk { pub readonly ledger: Ledger, pub readonly crate: List<Line>, nex
   // An id isn't used again, since another tab may still be showing its line.
   claim every method { @next_id >= old @next_id }
   // Only these touch the returns, whatever methods are added later.
-  claim every method except [finish, reopen, record_note, start_over] { @ledger == old @ledger }
+  claim every method except [finish, reopen, record_note, remove_note, start_over] {
+    @ledger == old @ledger
+  }
   claim every method except [start_over] {
     @ledger.deliveries == old @ledger.deliveries and @ledger.recalls == old @ledger.recalls
   }
@@ -122,10 +124,7 @@ pub fn Desk.reopen(edit self, number: Int, today: Date) -> Bool {
 }
 
 pub fn Desk.record_note(edit self, seen: Request, note: Note) {
-  claim succeeds == any it in old @ledger.requests {
-    it.as_filed() == seen.as_filed() and note.can_follow(it.notes, it.portions)
-  }
-
+  claim succeeds == (old @ledger).can_record(seen, note)
   claim if fails { identical(self, old self) }
   claim if succeeds {
     @ledger.requests == with_note(old @ledger.requests, seen.number, note)
@@ -134,6 +133,18 @@ pub fn Desk.record_note(edit self, seen: Request, note: Note) {
   claim @crate == old @crate
 
   @ledger.record(seen, note)
+}
+
+pub fn Desk.remove_note(edit self, number: Int, seen: Note) {
+  claim succeeds == (old @ledger).can_remove(number, seen)
+  claim if fails { identical(self, old self) }
+  claim if succeeds {
+    @ledger.requests == without_note(old @ledger.requests, number, seen)
+  }
+
+  claim @crate == old @crate
+
+  @ledger.remove_note(number, seen)
 }
 
 pub fn Desk.start_over(edit self, deliveries: [Delivery], recalls: [Recall]) {

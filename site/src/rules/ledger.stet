@@ -5,7 +5,7 @@ import ./batches { Recall }
 import ./goods { Delivery, Line }
 import ./matching { Books }
 import ./notes { Note }
-import ./portions { Portion }
+import ./portions { Portion, packs_from }
 import ./promises { answers_fit, came_back, drawn, is_justified, packs_entered, packs_of_line }
 
 const first_number = 1041
@@ -43,6 +43,9 @@ pub spec fn Request.follows_on(self, earlier: Request) -> Bool {
     any other in earlier.lines { line.goods.batch == other.goods.batch }
   }
 }
+
+// Why a note wasn't removed.
+pub type NotRemoved = already_gone | overdraws(List<Delivery>)
 
 pub type Ledger {
   pub readonly deliveries: List<Delivery>,
@@ -126,10 +129,16 @@ pub fn Ledger.books(self, today: Date) -> Books {
   claim result.deliveries == @deliveries and result.recalls == @recalls and result.today == today
   claim every it: Delivery { drawn(result.earlier, it) == returned(@requests, it) }
 
-  var earlier = List<Portion>()
-  for request in @requests { earlier.append(request.still_out()) }
+  Books { deliveries: @deliveries, recalls: @recalls, earlier: all_still_out(@requests), today }
+}
 
-  Books { deliveries: @deliveries, recalls: @recalls, earlier, today }
+fn all_still_out(requests: [Request]) -> List<Portion> {
+  claim every it: Delivery { drawn(result, it) == returned(requests, it) }
+
+  var out = List<Portion>()
+  for request in requests { out.append(request.still_out()) }
+
+  out
 }
 
 pub fn Ledger.request(self, number: Int) -> Request? {
@@ -185,10 +194,7 @@ pub fn Ledger.withdraw(edit self, number: Int) {
 
 // `seen` is the return that the note was filled in for, whatever notes it had then.
 pub fn Ledger.record(edit self, seen: Request, note: Note) {
-  claim succeeds == any it in old @requests {
-    it.as_filed() == seen.as_filed() and note.can_follow(it.notes, it.portions)
-  }
-
+  claim succeeds == (old self).can_record(seen, note)
   claim if fails { identical(self, old self) }
   claim if succeeds { @requests == with_note(old @requests, seen.number, note) }
 
@@ -198,9 +204,48 @@ pub fn Ledger.record(edit self, seen: Request, note: Note) {
   @requests[at].notes.push(note)
 }
 
+pub spec fn Ledger.can_record(self, seen: Request, note: Note) -> Bool {
+  any it in @requests {
+    it.as_filed() == seen.as_filed() and note.can_follow(it.notes, it.portions)
+  }
+}
+
 pub spec fn with_note(requests: [Request], number: Int, note: Note) -> [Request] {
   requests.map(it => if it.number == number {
     Request { ..it, notes: it.notes + [note] }
+  } else {
+    it
+  })
+}
+
+// `seen` is the note as it was shown, since another tab may have put a new one in its place.
+pub fn Ledger.remove_note(edit self, number: Int, seen: Note) {
+  claim succeeds == (old self).can_remove(number, seen)
+  claim if fails { identical(self, old self) }
+  claim if succeeds { @requests == without_note(old @requests, number, seen) }
+
+  at = @requests.find_where(it => it.number == number and it.notes.has(seen))
+    else fail NotRemoved.already_gone
+  var after = copy @requests
+  after[at].notes.retain(it => it != seen)
+
+  // The packs that it said were back count again, and may have been returned again since.
+  out = all_still_out(after)
+  overdrawn = @deliveries.filter(it => packs_from(out, it) > it.packs())
+  if not overdrawn.is_empty() { fail NotRemoved.overdraws(overdrawn) }
+  @requests = after
+}
+
+pub spec fn Ledger.can_remove(self, number: Int, note: Note) -> Bool {
+  is_there = any it in @requests { it.number == number and it.notes.has(note) }
+  is_there and every it in @deliveries {
+    returned(without_note(@requests, number, note), it) <= it.packs()
+  }
+}
+
+pub spec fn without_note(requests: [Request], number: Int, note: Note) -> [Request] {
+  requests.map(it => if it.number == number {
+    Request { ..it, notes: it.notes.filter(other => other != note) }
   } else {
     it
   })

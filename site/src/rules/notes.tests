@@ -1,6 +1,6 @@
 import json
 import ./desk { Desk }
-import ./ledger { Ledger, Request }
+import ./ledger { Ledger, NotRemoved, Request }
 import ./portions { total_credit }
 import ./samples { delivered, note_of, sound, today }
 
@@ -75,6 +75,49 @@ test "a return that has a note can't be reopened" {
   record(edit desk, "1", [Answer { row: 0, amount: 1 }])
   before = copy desk
   expect not desk.reopen(1041, today) and desk == before
+}
+
+test "a note can be removed unless its packs that came back have gone again" {
+  var desk = desk_with_a_return()
+  (one, two) =
+    (note_of("1", [Answer { row: 0, back: 1 }]), note_of("2", [Answer { row: 0, back: 2 }]))
+  for note in [one, two] { desk.record_note(first(desk), note) }
+
+  // This leaves the delivery with one pack, and what's in the crate doesn't count.
+  later = send(edit desk, 2)
+  desk.add(sound(1))
+  before = copy desk
+  expect desk.remove_note(1041, two) fails NotRemoved.overdraws([_])
+  expect desk == before
+  desk.remove_note(1041, one)
+  expect first(desk).notes == [two] and total_credit(desk.portions(today)) == 0
+
+  expect desk.reopen(later, today)
+  desk.remove_note(1041, two)
+  expect desk.ledger.requests == desk_with_a_return().ledger.requests
+  expect desk.reopen(1041, today)
+}
+
+test "a removal names just the deliveries that would be overdrawn" {
+  deliveries = [delivered(1, 2), delivered(2, 2), delivered(3, 2)]
+  var desk = Desk(Ledger(deliveries, []))
+  _ = send(edit desk, 6)
+  record(edit desk, "1", [0, 1, 2].map(row => Answer { row, back: 1 }))
+  _ = send(edit desk, 2)
+  desk.remove_note(1041, copy first(desk).notes[0]) catch why {
+    expect why == :overdraws(deliveries[..2])
+  }
+
+  expect first(desk).notes.size == 1
+}
+
+test "a note isn't removed in place of the one that was seen, or from another return" {
+  var desk = desk_with_a_return()
+  record(edit desk, "1", [Answer { row: 0, amount: 2 }])
+  expect desk.remove_note(1041, note_of("1", [
+    Answer { row: 0, amount: 1 },
+  ])) fails NotRemoved.already_gone
+  expect desk.remove_note(1042, copy first(desk).notes[0]) fails NotRemoved.already_gone
 }
 
 test "a desk that was saved before there were notes is read, and has none" {
