@@ -53,6 +53,10 @@ pub fn Portion.credit(self) -> Cents {
   @packs * source.credit_per_pack()
 }
 
+pub fn Portion.credit_per_pack(self) -> Cents {
+  if @source is some(source) { source.credit_per_pack() } else { 0 }
+}
+
 fn Portion.packs_from(self, delivery: Delivery) -> Size {
   if @source is some(source) and source.delivery == delivery { @packs } else { 0 }
 }

@@ -3,9 +3,13 @@
 import time { Date }
 import ./batches { Recall }
 import ./goods { Delivery, Goods }
+import ./ledger { Request }
+import ./notes { Answer }
 import ./policy { Grade }
 import ./portions { Bin, Portion }
 import ./products { Product, Quantity }
+import ./promises { answered }
+import ./settlement { Status }
 
 pub spec fn packs_in(quantity: Quantity, product: Product) -> Int {
   quantity.cases * product.packs_per_case + quantity.loose
@@ -93,4 +97,46 @@ pub spec fn box_size(kind: Bin) -> Int {
 pub spec fn comes_before(one: Delivery, other: Delivery, graded: Grade) -> Bool {
   if one.date == other.date { return one.invoice < other.invoice }
   if graded == :resalable { one.date > other.date } else { one.date < other.date }
+}
+
+// Adds up one part of what a return's notes say of a row of its statement.
+spec fn noted(request: Request, row: Int, part: fn(Answer) -> Int) -> Int {
+  request.notes.sum(note => note.answers.sum(it => if it.row == row { part(it) } else { 0 }))
+}
+
+spec fn expected_of_one(request: Request, row: Int) -> Int {
+  if request.portions.get(row) is some(it) { credit(Portion { ..it, packs: 1 }) } else { 0 }
+}
+
+spec fn unanswered(request: Request, row: Int) -> Int {
+  if request.portions.get(row) is some(it) { it.packs - answered(request.notes, row) } else { 0 }
+}
+
+pub spec fn credited(request: Request, row: Int) -> Int { noted(request, row, it => it.amount) }
+
+pub spec fn awaited(request: Request, row: Int) -> Int {
+  unanswered(request, row) * expected_of_one(request, row)
+}
+
+pub spec fn refused(request: Request, row: Int) -> Int {
+  noted(request, row, it => it.refused) * expected_of_one(request, row)
+}
+
+pub spec fn back(request: Request, row: Int) -> Int {
+  noted(request, row, it => it.back) * expected_of_one(request, row)
+}
+
+// It's negative if the row's amounts are over the expected credit of its credited packs.
+pub spec fn shortfall(request: Request, row: Int) -> Int {
+  noted(request, row, it => it.credited) * expected_of_one(request, row) - credited(request, row)
+}
+
+pub spec fn status(request: Request, today: Date) -> Status {
+  is_awaited = any row in 0..request.portions.size {
+    unanswered(request, row) > 0 and expected_of_one(request, row) > 0
+  }
+
+  is_short = any row in 0..request.portions.size { shortfall(request, row) > 0 }
+  if is_awaited and today.day_number() - request.date.day_number() > 30 { return :overdue }
+  if is_awaited { :awaiting } else if is_short { :short } else { :settled }
 }

@@ -4,9 +4,10 @@ import locale
 import time { Date }
 import extra/data_table
 import ../layout { Layout }
+import ../parts/status_badge { StatusBadge }
 import ../rules/ledger { Request }
 import ../rules/packing
-import ../rules/portions { total_credit }
+import ../rules/settlement { Status }
 import ../state
 import ../words
 
@@ -17,7 +18,11 @@ pub data Row {
   signed_by: Text,
   boxes: Int,
   packs: Int,
-  credit: Int,
+  expected: Int,
+  credited: Int,
+  awaited: Int,
+  short: Int,
+  status: Status,
 }
 
 pub Row is fields.Fields
@@ -30,7 +35,9 @@ view Returns() at "/returns" in Layout {
     data_table.column("signed_by", "Signed by"),
     data_table.column("boxes", "Boxes"),
     data_table.column("packs", "Packs"),
-    data_table.column("credit", "Credit", cell_class: "card-top"),
+    data_table.column("expected", "Expected"),
+    data_table.column("credited", "Credited"),
+    data_table.column("status", "Status", cell_class: "card-top"),
   ]
   live table = data_table.table(@rows, row => row.label, @columns, default_sort: "-label")
 
@@ -38,15 +45,21 @@ view Returns() at "/returns" in Layout {
   <header>
     <hgroup>
       <h1>"Returns"</h1>
-      <p>"Each of these counts against its deliveries. Open one for its labels and its credit."</p>
+      <p>"Open one for its labels and its credit, or to record a credit note."</p>
     </hgroup>
   </header>
+  <dl class="stats">
+    <div><dt>"Awaited in all"</dt><dd>{words.money(@rows.sum(row => row.awaited))}</dd></div>
+    <div><dt>"Short in all"</dt><dd>{words.money(@rows.sum(row => row.short))}</dd></div>
+  </dl>
   <data_table.Table table={@table} label="Returns">
     view cell(row, field) {
       match field {
         "label" => <a class="row-link" href="/returns/{row.number}">{row.label}</a>
         "date" => "{locale.date(row.date)}"
-        "credit" => <b>{words.money(row.credit)}</b>
+        "expected" => <b>{words.money(row.expected)}</b>
+        "credited" => "{words.money(row.credited)}"
+        "status" => <StatusBadge status={row.status}/>
         else => "{@table.cell_text(row, field)}"
       }
     }
@@ -56,6 +69,7 @@ view Returns() at "/returns" in Layout {
 
 fn row_for(request: Request) -> Row {
   cartons = packing.pack(request.portions)
+  tally = settlement.of(request)
   Row {
     number: request.number,
     label: request.label(),
@@ -63,6 +77,10 @@ fn row_for(request: Request) -> Row {
     signed_by: request.signed_by,
     boxes: cartons.size,
     packs: cartons.sum(carton => carton.packs),
-    credit: total_credit(request.portions),
+    expected: tally.expected,
+    credited: tally.credited,
+    awaited: tally.awaited,
+    short: tally.short,
+    status: settlement.status(request, state.today),
   }
 }
