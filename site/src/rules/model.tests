@@ -6,10 +6,12 @@ import time { Date, YearMonth }
 import ./batches { Batch }
 import ./desk { Desk }
 import ./goods { Delivery, Goods, History, Seal }
-import ./ledger { Ledger }
+import ./ledger { Ledger, Request }
+import ./notes { Answer, Note }
 import ./portions { Bin, Portion, total_credit }
 import ./products { Product, Quantity }
 import ./samples { delivered, recall_of, today }
+import ./settlement
 
 // The day after `today`, aging stock is short-dated, expiring stock has expired, and expired stock
 // stops earning.
@@ -40,8 +42,25 @@ fn Entry.goods(self) -> Goods {
 
 // A pack that was delivered, and what's decided about one in the crate.
 data Pack { stock: Stock, invoice: Int, date: Date, paid: Int }
-data Decision { matched: Pack?, bin: Bin, credit: Int }
-data Return { number: Int, date: Date, entries: List<Entry>, decisions: List<Decision> }
+
+data Decision {
+  matched: Pack?,
+  bin: Bin,
+  credit: Int,
+  row: Int = 0,
+  fate: Fate = :unanswered,
+  answered_by: Text = "",
+}
+
+type Fate = unanswered | credited | refused | back
+
+data Return {
+  number: Int,
+  date: Date,
+  entries: List<Entry>,
+  decisions: List<Decision>,
+  notes: List<Note> = [],
+}
 
 data Model {
   date: Date = today,
@@ -49,6 +68,7 @@ data Model {
   crate: List<Entry> = [],
   returns: List<Return> = [],
   next_number: Int = 1041,
+  has_had_packs_back: Bool = false,
 }
 
 // The table of terms, a row to a line: where a pack goes, and the percent that it earns.
@@ -98,8 +118,15 @@ fn Model.decisions(self) -> List<Decision> {
   others = @crate.filter(entry => terms(entry, 0, @date).1 == 0)
   var unreturned = copy @unreturned, found = List<Decision>()
   for entry in earning + others {
-    for _ in 0..entry.quantity.cases * entry.stock.case_size + entry.quantity.loose {
-      found.push(decide(edit unreturned, entry, @date))
+    for nth in 0..entry.quantity.cases * entry.stock.case_size + entry.quantity.loose {
+      var next = decide(edit unreturned, entry, @date)
+
+      // The statement has a row for each entry and delivery.
+      if found.last() is some(last) {
+        next.row = if nth > 0 and last.matched == next.matched { last.row } else { last.row + 1 }
+      }
+
+      found.push(next)
     }
   }
 
@@ -121,6 +148,7 @@ fn Model.finish(edit self) -> Int? {
 
 fn Model.reopen(edit self, number: Int) -> Bool {
   at = @returns.find_where(it => it.number == number and it.date == @date) else return false
+  if not @returns[at].notes.is_empty() { return false }
   batches = @returns[at].entries.map(entry => entry.stock.batch())
   for later in @returns[at + 1..] {
     if later.entries.any(entry => batches.has(entry.stock.batch())) { return false }
@@ -130,6 +158,79 @@ fn Model.reopen(edit self, number: Int) -> Bool {
   @crate.extend(reopened.entries)
   @unreturned.append(reopened.decisions.filter_map(it => it.matched))
   true
+}
+
+// Marks one pack at a time. If this returns false, the model is to be thrown away.
+fn Model.record(edit self, at: Int, note: Note) -> Bool {
+  edit sent = @returns[at]
+  plain = note.number.trim().lower_ascii()
+  if plain == "" or sent.notes.any(it => it.number.trim().lower_ascii() == plain) { return false }
+  var says_something = false
+  for answer in note.answers {
+    if not sent.decisions.any(it => it.row == answer.row and it.bin != :stays) { return false }
+    fates = List.filled(answer.credited, Fate.credited)
+      + List.filled(answer.refused, Fate.refused)
+      + List.filled(answer.back, Fate.back)
+    if answer.amount > 0 or not fates.is_empty() { says_something = true }
+    for fate in fates {
+      pack = sent.decisions.find_where(it => it.row == answer.row and it.fate == :unanswered)
+        else return false
+      sent.decisions[pack].fate = fate
+      sent.decisions[pack].answered_by = note.number
+      if fate == :back and sent.decisions[pack].matched is some(matched) {
+        @unreturned.push(matched)
+        @has_had_packs_back = true
+      }
+    }
+  }
+
+  sent.notes.push(note)
+  says_something
+}
+
+// The same goes for this.
+fn Model.remove_note(edit self, at: Int, nth: Int) -> Bool {
+  edit sent = @returns[at]
+  note = sent.notes.remove(nth)
+  for edit it in sent.decisions {
+    if it.answered_by != note.number { continue }
+    if it.fate == :back and it.matched is some(matched) {
+      _ = @unreturned.remove(@unreturned.find(matched) else return false)
+    }
+
+    it.fate = :unanswered
+    it.answered_by = ""
+  }
+
+  true
+}
+
+fn Return.expected_of(self, fate: Fate) -> Int {
+  @decisions.filter(it => it.fate == fate).sum(it => it.credit)
+}
+
+fn agree_on_notes(request: Request, sent: Return, date: Date) {
+  answers = sent.notes.flat_map(note => note.answers)
+  var gaps = Map<Int, Int>()
+  for it in answers { gaps.get_or_insert(it.row, 0) += it.amount }
+  for it in sent.decisions.filter(it => it.fate == :credited) {
+    gaps.get_or_insert(it.row, 0) -= it.credit
+  }
+
+  tally = settlement.of(request)
+  expect request.notes == sent.notes and tally.credited == answers.sum(it => it.amount)
+  expect [tally.awaited, tally.refused, tally.back]
+    == [sent.expected_of(:unanswered), sent.expected_of(:refused), sent.expected_of(:back)]
+  expect tally.short == -gaps.values().filter(gap => gap < 0).sum()
+  expect tally.over == gaps.values().filter(gap => gap > 0).sum()
+
+  is_waiting = sent.decisions.any(it => it.fate == :unanswered and it.credit > 0)
+  expect settlement.status(request, date)
+    == if is_waiting {
+      if time.days_between(sent.date, date) > 30 { :overdue } else { :awaiting }
+    } else {
+      if gaps.any((_, gap) => gap < 0) { :short } else { :settled }
+    }
 }
 
 // Each pack's invoice, bin and credit are the same in both.
@@ -145,7 +246,16 @@ fn compare(real: Desk, model: Model) {
   expect real.crate.map(line => line.goods) == model.crate.map(entry => entry.goods())
   agree(real.portions(model.date), model.decisions())
   expect real.ledger.requests.map(it => it.number) == model.returns.map(it => it.number)
-  for at, request in real.ledger.requests { agree(request.portions, model.returns[at].decisions) }
+  for at, request in real.ledger.requests {
+    agree(request.portions, model.returns[at].decisions)
+    agree_on_notes(request, model.returns[at], model.date)
+  }
+
+  books = real.ledger.books(model.date)
+  for delivery in real.ledger.deliveries {
+    expect books.packs_left(delivery, [])
+      == model.unreturned.count(it => it.invoice == delivery.invoice)
+  }
 }
 
 // Each return is just what it would be if those that were reopened had never been made. Its reasons
@@ -172,14 +282,34 @@ fn any_entry(stocks: [Stock]) -> Entry {
   }
 }
 
-type Step = add | correct | remove | finish | reopen | wait
+// Most of its rows exist, and most of its counts fit.
+fn any_note(sent: Return, date: Date) -> Note {
+  var answers = List<Answer>()
+  for _ in 0..sim.one_of([0, 1, 1, 1, 2, 3]) {
+    row = sim.one_of(sent.decisions).row + if Sim.below(10) == 0 { 1 } else { 0 }
+    unanswered = sent.decisions.count(it => it.row == row and it.fate == :unanswered)
+    credited = sim.one_of([0, 0, 0, 1, unanswered])
+    refused = sim.one_of([0, 0, 0, 1])
+    back = sim.one_of([0, 1, max(0, unanswered - credited - refused)])
+    answers.push(Answer { row, credited, refused, back, amount: sim.one_of([0, Sim.below(3000)]) })
+  }
+
+  Note { number: sim.one_of(["a", " A ", "b", "c", "d", "e", "f", " "]), date, answers }
+}
+
+type Step = add | correct | remove | finish | reopen | wait | record_note | remove_note
 
 const steps: List<Step> = [
   :add, :add, :add, :add, :add, :correct, :remove, :finish, :finish, :reopen, :reopen, :wait,
 ]
 
-fn take_a_step(edit real: Desk, edit model: Model, stocks: [Stock]) {
-  match sim.one_of(steps) {
+const steps_with_notes: List<Step> = [
+  :add, :add, :add, :finish, :finish, :reopen, :wait, :record_note, :record_note, :record_note,
+  :remove_note,
+]
+
+fn take_a_step(edit real: Desk, edit model: Model, stocks: [Stock], step: Step) {
+  match step {
     :add => {
       entry = any_entry(stocks)
       real.add(entry.goods())
@@ -207,7 +337,40 @@ fn take_a_step(edit real: Desk, edit model: Model, stocks: [Stock]) {
     :reopen => {
       number = model.next_number - Sim.below(4)
       expect real.reopen(number, model.date) == model.reopen(number)
-      check_returns_afresh(real.ledger)
+
+      // A return that was matched to packs that had come back can't be decided without the note.
+      if not model.has_had_packs_back { check_returns_afresh(real.ledger) }
+    }
+    :record_note | :remove_note if model.returns.is_empty() => {}
+    :record_note => {
+      at = Sim.below(model.returns.size)
+      note = any_note(model.returns[at], model.date)
+      var tried = copy model
+      is_recorded = {
+        real.record_note(copy real.ledger.requests[at], note)
+        true
+      } catch _ {
+        false
+      }
+
+      expect is_recorded == tried.record(at, note)
+      if is_recorded { model = tried }
+    }
+    :remove_note => {
+      at = Sim.below(model.returns.size)
+      sent = copy model.returns[at]
+      if sent.notes.is_empty() { return }
+      nth = Sim.below(sent.notes.size)
+      var tried = copy model
+      is_removed = {
+        real.remove_note(sent.number, sent.notes[nth])
+        true
+      } catch :overdraws(_) {
+        false
+      }
+
+      expect is_removed == tried.remove_note(at, nth)
+      if is_removed { model = tried }
     }
     :wait =>
       model.date = model.date.plus_days(sim.one_of([1, 1, 9, 45])) else panic("that's a date")
@@ -215,8 +378,7 @@ fn take_a_step(edit real: Desk, edit model: Model, stocks: [Stock]) {
 }
 
 // With just two kinds of stock in a run, lines often compete for a delivery.
-test "the desk agrees with one that counts a pack at a time" (first: Stock, second: Stock) {
-  set_time_limit(120s)
+fn run_session(first: Stock, second: Stock, choices: [Step], length: Int) {
   var deliveries = List<Delivery>(), model = Model {}
   for invoice in [4, 1, 6, 3, 2, 5] {
     stock = sim.one_of([first, second])
@@ -242,10 +404,20 @@ test "the desk agrees with one that counts a pack at a time" (first: Stock, seco
   }
 
   var real = Desk(Ledger(deliveries, [recall_of(Stock.recalled.batch())]))
-  for _ in 0..25 {
-    take_a_step(edit real, edit model, [first, second])
+  for _ in 0..length {
+    take_a_step(edit real, edit model, [first, second], sim.one_of(choices))
     compare(real, model)
   }
 
   expect json.try_decode<Desk>(json.encode(real)) == real
+}
+
+test "the desk agrees with one that counts a pack at a time" (first: Stock, second: Stock) {
+  set_time_limit(120s)
+  run_session(first, second, steps, 25)
+}
+
+test "it also agrees as notes are recorded and removed" (first: Stock, second: Stock) {
+  set_time_limit(120s)
+  run_session(first, second, steps_with_notes, 40)
 }
