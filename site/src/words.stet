@@ -3,7 +3,9 @@ import time { Date }
 import ./rules/goods { Cents, Delivery }
 import ./rules/products { Climate, Product, Quantity }
 
-pub fn money(cents: Cents) -> Text { "${(cents / 100).with_commas()}.{(cents % 100).zero_pad(2)}" }
+pub fn money(cents: Cents) -> Text { "${amount(cents)}" }
+
+pub fn amount(cents: Cents) -> Text { "{(cents / 100).with_commas()}.{(cents % 100).zero_pad(2)}" }
 
 pub fn packs(count: Int) -> Text { count.with_noun("pack", "packs") }
 

@@ -6,7 +6,9 @@ import ./goods { Delivery, Line }
 import ./matching { Books }
 import ./notes { Note }
 import ./portions { Portion, packs_from }
-import ./promises { answers_fit, came_back, drawn, is_justified, packs_entered, packs_of_line }
+import ./promises {
+  answers_fit, came_back, drawn, is_justified, is_sent, packs_entered, packs_of_line,
+}
 
 const first_number = 1041
 
@@ -24,6 +26,14 @@ pub fn Request.label(self) -> Text { "R-{@number}" }
 
 // The return as it was signed, which no note changes.
 pub fn Request.as_filed(self) -> Request { Request { ..self, notes: [] } }
+
+// The positions of the portions that a note can answer for, in the statement's order.
+pub fn Request.sent_rows(self) -> List<Size> {
+  claim every row: Size { result.has(row) == is_sent(@portions, row) }
+
+  rows: List<Size> = List.filled_by(@portions.size, row => row)
+  rows.filter(row => @portions[row].bin() != :stays).sorted_by(row => Int(@portions[row].bin()))
+}
 
 // Its portions, less the packs that are back with the pharmacy.
 fn Request.still_out(self) -> List<Portion> {

@@ -1,0 +1,130 @@
+// What has been typed for a credit note so far, and how it's read.
+import time { Date }
+import unicode
+import ./rules/ledger { Request }
+import ./rules/notes { Amount, Answer, Note, Refusal }
+import ./rules/portions { Portion }
+import ./rules/settlement
+import ./words
+
+pub table Field | label: Str {
+  credited      | "Credited"
+  amount        | "Amount"
+  refused       | "Refused"
+  back          | "Back with you"
+}
+
+pub data RowEntry {
+  key row: Size,
+  credited: Text = "",
+  amount: Text = "",
+  refused: Text = "",
+  back: Text = "",
+  // Whether the page filled in the amount, and nobody has typed in it since.
+  is_suggested: Bool = false,
+}
+
+pub data NoteEntry { number: Text = "", remark: Text = "", rows: List<RowEntry> }
+
+pub type Mistake = unreadable(row: Size, field: Field) | no_amount(row: Size)
+
+pub fn NoteEntry.new(request: Request) -> NoteEntry {
+  NoteEntry { rows: request.sent_rows().map(row => RowEntry { row }) }
+}
+
+pub fn RowEntry.text(self, field: Field) -> Str {
+  match field {
+    :credited => @credited
+    :amount => @amount
+    :refused => @refused
+    :back => @back
+  }
+}
+
+pub spec fn RowEntry.has_typed_amount(self) -> Bool { not @is_suggested and not @amount.is_blank() }
+
+pub fn RowEntry.enter(edit self, field: Field, text: Str, portion: Portion) {
+  claim @text(field) == text and @row == old @row
+  claim if field == :amount { not @is_suggested }
+
+  // Only a person replaces an amount that was typed.
+  claim if field != :amount and (old self).has_typed_amount() {
+    @amount == old @amount and @has_typed_amount()
+  }
+
+  match field {
+    :credited => @credited = text
+    :amount => (@amount, @is_suggested) = (text, false)
+    :refused => @refused = text
+    :back => @back = text
+  }
+
+  if field == :credited and (@is_suggested or @amount.is_blank()) {
+    (@amount, @is_suggested) = (suggestion(text, portion) else "", true)
+  }
+}
+
+fn suggestion(credited: Str, portion: Portion) -> Text? {
+  packs = try parse_count(credited)
+  if 0 < packs <= portion.packs { words.amount(packs * portion.credit_per_pack()) } else { none }
+}
+
+// Packs that have been typed as refused or back stay so.
+pub fn NoteEntry.credit_the_rest(edit self, request: Request) {
+  claim @rows.size == old @rows.size
+  claim every at, was in old @rows {
+    if was.has_typed_amount() { @rows[at].amount == was.amount }
+  }
+
+  for edit it in @rows {
+    portion = request.portions[it.row]
+    (some(refused), some(back)) = (parse_count(it.refused), parse_count(it.back)) else continue
+    unanswered = settlement.packs_of(request, it.row).unanswered
+    if portion.credit_per_pack() > 0 and refused < unanswered - back {
+      it.enter(:credited, "{unanswered - refused - back}", portion)
+    }
+  }
+}
+
+// Whether the note fits beside the return's others is for the ledger to say, which has the newest.
+pub fn NoteEntry.read(self, request: Request, today: Date) -> Note {
+  answers = @rows.map(it => it.read(request.portions[it.row]))
+  Note {
+    number: unicode.trim(@number),
+    remark: unicode.trim(@remark),
+    date: today,
+    answers: answers.filter(it => not it.is_empty()),
+  }
+}
+
+fn RowEntry.read(self, portion: Portion) -> Answer {
+  credited = @count(:credited, portion)
+  refused = @count(:refused, portion)
+  back = @count(:back, portion)
+
+  // Neither $0.00 nor the expected credit would be a safe guess at what the paper says.
+  if credited > 0 and @amount.is_blank() { fail Mistake.no_amount(@row) }
+  amount = parse_amount(@amount) else fail Mistake.unreadable(@row, :amount)
+  Answer { row: @row, credited, refused, back, amount }
+}
+
+fn RowEntry.count(self, field: Field, portion: Portion) -> Size {
+  packs = parse_count(@text(field)) else fail Mistake.unreadable(@row, field)
+  if packs > portion.packs { fail Refusal.too_many(@row) }
+  packs
+}
+
+fn parse_count(typed: Str) -> Int? {
+  if typed.is_blank() { 0 } else { typed.trim().parse_digits(10) }
+}
+
+// A comma is only read where it marks the thousands, so that 4,20 isn't taken for $420.
+fn parse_amount(typed: Str) -> Amount? {
+  if typed.is_blank() { return 0 }
+  (whole, fraction) = (typed.trim().strip_prefix("$") else typed.trim()).cut('.')
+  (thousands, units) = whole.cut(',')
+  if units is some(digits) and (digits.size != 3 or thousands.is_empty()) { return none }
+  (dollars, cents) = ("{thousands}{units else ""}", fraction else "")
+  if cents.size > 2 or dollars.size + cents.size == 0 { return none }
+  Amount.of(try "{dollars}{cents.pad_end(2, fill: '0')}".parse_digits(10))
+}
