@@ -73,7 +73,7 @@ action ask_to_start_over() {
 }
 
 fn confirm_start_over(warns_of_labels: Bool) -> Bool {
-  var detail = "This erases your crate and your returns, and dates the deliveries from today."
+  var detail = "This erases your crate, your returns and their credit notes, and dates the deliveries from today."
   if warns_of_labels {
     detail += " Earlier returns will stop counting, and their numbers may come again, "
       + "so throw away any old labels."

@@ -5,8 +5,10 @@ import storage
 import time { Date }
 import widgets/toasts
 import ./demo
+import ./note_entry { NoteEntry }
 import ./rules/desk { Desk }
 import ./rules/goods { Goods, Line }
+import ./rules/ledger { Request }
 import ./rules/packing
 import ./rules/portions { Portion }
 
@@ -108,6 +110,11 @@ pub fn finish(agreed: [Portion], signed_by: Str) -> Int? {
 pub fn reopen(number: Int) -> Bool? {
   date = refresh_date()
   change(desk => desk.reopen(number, date))
+}
+
+pub fn record_note(seen: Request, entry: NoteEntry) -> Bool {
+  note = entry.read(seen, refresh_date())
+  change(desk => desk.record_note(seen, note)) is not none
 }
 
 pub fn start_over() {

@@ -1,6 +1,7 @@
 // How the page writes amounts and dates.
 import time { Date }
 import ./rules/goods { Cents, Delivery }
+import ./rules/portions { Portion }
 import ./rules/products { Climate, Product, Quantity }
 
 pub fn money(cents: Cents) -> Text { "${amount(cents)}" }
@@ -20,6 +21,12 @@ pub fn quantity(amount: Quantity, product: Product) -> Text {
 }
 
 pub fn invoice(delivery: Delivery) -> Text { "INV-{delivery.invoice}" }
+
+// Tells apart the rows of a statement that have the same batch.
+pub fn origin(portion: Portion) -> Text {
+  source = portion.source else return "{packs(portion.packs)} with no delivery"
+  "{packs(portion.packs)} from {invoice(source.delivery)}"
+}
 
 pub table climate(needed: Climate) -> Str {
   :room   => "15–25 °C"

@@ -7,6 +7,7 @@ import widgets/toasts
 import ../explain
 import ../layout { Layout }
 import ../parts/boxes { Boxes }
+import ../parts/credit_notes { CreditNotes }
 import ../parts/statement { Statement, Totals }
 import ../rules/desk
 import ../rules/ledger { Request }
@@ -29,7 +30,7 @@ view RequestScreen(number: Int) at "/returns/{number}" in Layout {
 }
 
 view Finished(request: Request) {
-  in_the_way = to_reopen_first(request.number)
+  in_the_way = why_not_reopened(request.number)
 
   <header>
     <hgroup>
@@ -52,7 +53,8 @@ view Finished(request: Request) {
       }
     </div>
   </header>
-  if in_the_way is some(later) { <p class="muted reopen-first">{why_not_yet(later)}</p> }
+  if in_the_way is some(why) { <p class="muted reopen-first">{why}</p> }
+  <CreditNotes request={request}/>
 
   // A return that isn't saved would stop counting against its deliveries, so it mustn't be sent.
   if state.is_unsaved {
@@ -76,17 +78,15 @@ view Finished(request: Request) {
   </div>
 }
 
-// It's none if the return is gone or too old, since reopening another wouldn't help then.
-fn to_reopen_first(number: Int) -> Request? {
+// No other return is named if this one is too old, since reopening that wouldn't help then.
+fn why_not_reopened(number: Int) -> Text? {
   request = try state.ledger.request(number)
-  if desk.is_still_here(request, state.today) {
-    state.ledger.to_reopen_before(request)
-  } else {
-    none
+  if not request.notes.is_empty() {
+    return "This return can't be reopened, since it has a credit note."
   }
-}
 
-fn why_not_yet(later: Request) -> Text {
+  if not desk.is_still_here(request, state.today) { return none }
+  later = try state.ledger.to_reopen_before(request)
   "This return can't be reopened until {later.label()} is, since they have a batch in common."
 }
 
@@ -98,8 +98,8 @@ action ask_to_reopen(number: Int) {
   is_reopened = state.reopen(number) else return
   if is_reopened {
     router.push("/")
-  } else if to_reopen_first(number) is some(later) {
-    toasts.show(why_not_yet(later), kind: :warning)
+  } else if why_not_reopened(number) is some(why) {
+    toasts.show(why, kind: :warning)
   } else {
     toasts.show("This return can no longer be reopened.", kind: :warning)
   }

@@ -52,3 +52,20 @@ pub fn start_over(tab: BrowserTab) {
   tab.click("Start over with fresh deliveries")
   tab.click("Erase them")
 }
+
+pub fn begin_note(tab: BrowserTab, number: Str) {
+  tab.click("Record a credit note")
+  tab.type("Note number", number)
+}
+
+// One of the note's fields, in the form's nth row, counting from 1.
+pub fn field(nth: Int, name: Str) -> Text { css(".answer:nth-of-type({nth}) [id$=-{name}]") }
+
+// Case 5's note, on R-1042.
+pub fn record_two_back(tab: BrowserTab) {
+  tab.visit("/returns/1042")
+  begin_note(tab, "CN-5")
+  tab.type(field(1, "credited"), "7")
+  tab.type(field(1, "back"), "2")
+  tab.click("Record note")
+}

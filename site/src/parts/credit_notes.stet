@@ -1,0 +1,26 @@
+// The part of a finished return in which its credit notes are recorded and checked.
+import icons { Icon }
+import ./note_form { NoteForm }
+import ./note_list { NoteList }
+import ./status_badge { StatusBadge }
+import ../rules/ledger { Request }
+import ../rules/settlement
+import ../state
+
+pub view CreditNotes(request: Request) {
+  <section class="stack credit-notes">
+    <div class="row">
+      <h2 id="credit-notes" tabindex="-1">"Credit notes"</h2>
+      <StatusBadge status={settlement.status(request, state.today)}/>
+      <div class="row end">
+        if not note_form.is_open(request) {
+          <button on.click={note_form.open(request)}>
+            <Icon name={icons.plus}/>"Record a credit note"
+          </button>
+        }
+      </div>
+    </div>
+    if note_form.is_open(request) { <NoteForm request={request}/> }
+    if not request.notes.is_empty() { <NoteList request={request}/> }
+  </section>
+}

@@ -1,0 +1,43 @@
+// A return's credit notes, each with what it said of each row.
+import locale
+import ../rules/ledger { Request }
+import ../rules/notes { Answer, Note }
+import ../words
+
+pub view NoteList(request: Request) {
+  <ol class="notes" aria-label="Notes recorded">
+    for i, note in request.notes key i {
+      <li class="note">
+        <div class="row">
+          <h3>{note.number}</h3>
+          <small class="muted recorded">{locale.date(note.date)}</small>
+          <b class="number end note-total">{words.money(note.answers.sum(it => it.amount))}</b>
+        </div>
+        if not note.remark.is_empty() { <p class="remark">{note.remark}</p> }
+        for j, answer in note.answers key j {
+          portion = request.portions[answer.row]
+          <p class="said">
+            <span class="muted">
+              "{portion.line.goods.batch.label()}, {words.origin(portion)}: "
+            </span>
+            {said(answer)}
+          </p>
+        }
+      </li>
+    }
+  </ol>
+}
+
+// Such as "7 credited for $335.16, 2 back with you".
+fn said(answer: Answer) -> Text {
+  var parts = List<Text>()
+  if answer.credited > 0 {
+    parts.push("{answer.credited} credited for {words.money(answer.amount)}")
+  } else if answer.amount > 0 {
+    parts.push("{words.money(answer.amount)} top-up")
+  }
+
+  if answer.refused > 0 { parts.push("{answer.refused} refused") }
+  if answer.back > 0 { parts.push("{answer.back} back with you") }
+  parts.join(", ")
+}
