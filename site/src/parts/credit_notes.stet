@@ -1,5 +1,6 @@
 // The part of a finished return in which its credit notes are recorded and checked.
 import icons { Icon }
+import ./comparison { ComparedRows, ComparedTotals }
 import ./note_form { NoteForm }
 import ./note_list { NoteList }
 import ./status_badge { StatusBadge }
@@ -20,7 +21,13 @@ pub view CreditNotes(request: Request) {
         }
       </div>
     </div>
+    <ComparedTotals request={request}/>
     if note_form.is_open(request) { <NoteForm request={request}/> }
-    if not request.notes.is_empty() { <NoteList request={request}/> }
+
+    // Until there's a note, the rows would only repeat the statement.
+    if not request.notes.is_empty() {
+      <NoteList request={request}/>
+      <ComparedRows request={request}/>
+    }
   </section>
 }

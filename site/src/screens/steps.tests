@@ -69,3 +69,21 @@ pub fn record_two_back(tab: BrowserTab) {
   tab.type(field(1, "back"), "2")
   tab.click("Record note")
 }
+
+// Case 3's note, on the sample crate, whose first rows are AMX-2417 twice, APX-1188 and INS-3306.
+pub fn open_part_credited() -> BrowserTab {
+  tab = open_sample()
+  finish(tab)
+  begin_note(tab, "CN-2")
+  for at, (packs, amount) in [(24, "92.16"), (6, "23.04"), (3, "143.64"), (4, "155.60")] {
+    tab.type(field(at + 1, "credited"), "{packs}")
+    tab.type(field(at + 1, "amount"), amount)
+  }
+
+  tab.type(field(4, "refused"), "1")
+  tab.click("Record note")
+  tab
+}
+
+// Expected, Credited, Awaited, Refused, Back with you, Short and Over.
+pub fn totals(tab: BrowserTab) -> Text { tab.texts(css(".compared dd")).join(" ") }
