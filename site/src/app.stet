@@ -17,6 +17,10 @@ claim before state.reopen(_) { dialog.confirm returned true }
 claim never uses Ledger.withdraw except [state.reopen]
 claim never uses Ledger.start_over except [state.start_over]
 
+// A note is only removed after asking.
+claim before state.remove_note(_, _) { dialog.confirm returned true }
+claim never uses Ledger.remove_note except [state.remove_note]
+
 // A new ledger would begin the returns' numbers again, so only a first visit makes one.
 claim never uses Ledger.new except [state.first_visit_desk]
 

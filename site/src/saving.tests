@@ -15,6 +15,8 @@ table Change  | button: Str {
   load_sample | "Try a sample crate"
   finish      | "Finish and make labels"
   reopen      | "Reopen it"
+  record_note | "Record note"
+  remove_note | "Remove it"
   start_over  | "Erase them"
 }
 
@@ -39,6 +41,16 @@ fn open_before(change: Change, kind: Tab) -> BrowserTab {
     :reopen => {
       steps.finish(tab)
       tab.click("Reopen")
+    }
+    :record_note | :remove_note => {
+      tab.click("Returns")
+      tab.click("R-1041")
+      steps.begin_note(tab, "CN-1")
+      tab.click("Credit the rest in full")
+      if change == :remove_note {
+        tab.click("Record note")
+        tab.click("Remove note CN-1")
+      }
     }
     :start_over => tab.click("Start over with fresh deliveries")
   }
@@ -151,11 +163,12 @@ test "nothing replaces damaged data but a Start over that has warned about old l
   change = each(Change.all)
   kind = each(Tab.all)
   tab = open_before(change, kind)
-  (address, lines) = (tab.address(), tab.texts(css(".line .facts")))
+  shown = css(".line .facts, .note h3, .answer .batch")
+  (address, lines) = (tab.address(), tab.texts(shown))
   tab.store(:local, "desk", "damaged", is_heard: kind != :not_hearing)
   tab.click(change.button)
   expect tab.stored(:local, "desk") == "damaged" and tab.count(css(".unreadable")) == 1
-  expect tab.address() == address and tab.texts(css(".line .facts")) == lines
+  expect tab.address() == address and tab.texts(shown) == lines
 
   // A question that was asked before the damage has to be asked again.
   if change != :start_over {
@@ -199,4 +212,17 @@ test "the warning has its own Start over, since on a phone a notice can cover th
   expect not tab.overflows_horizontally(css("html"))
   tab.click("Erase them")
   expect tab.count(css(".unreadable")) == 0
+}
+
+test "a note that can't be saved says so, and is kept once the page can save" {
+  change = each(Change.record_note, Change.remove_note)
+  tab = open_before(change, :hearing)
+  before = saved_desk(tab)
+  tab.set_storage_full(true)
+  tab.click(change.button)
+  expect tab.count(css(".unsaved")) == 1 and saved_desk(tab) == before
+  tab.set_storage_full(false)
+  tab.click("Try saving again")
+  tab.reload()
+  expect tab.count(css(".note")) == if change == :record_note { 1 } else { 0 }
 }

@@ -9,6 +9,7 @@ import ./note_entry { NoteEntry }
 import ./rules/desk { Desk }
 import ./rules/goods { Goods, Line }
 import ./rules/ledger { Request }
+import ./rules/notes { Note }
 import ./rules/packing
 import ./rules/portions { Portion }
 
@@ -116,6 +117,8 @@ pub fn record_note(seen: Request, entry: NoteEntry) -> Bool {
   note = entry.read(seen, refresh_date())
   change(desk => desk.record_note(seen, note)) is not none
 }
+
+pub fn remove_note(number: Int, seen: Note) { _ = change(desk => desk.remove_note(number, seen)) }
 
 pub fn start_over() {
   // An Undo that's still on offer would bring back a line from the old crate.

@@ -1,7 +1,11 @@
 // A return's credit notes, each with what it said of each row.
+import icons { Icon }
 import locale
-import ../rules/ledger { Request }
+import widgets/dialog
+import widgets/toasts
+import ../rules/ledger { NotRemoved, Request }
 import ../rules/notes { Answer, Note }
+import ../state
 import ../words
 
 pub view NoteList(request: Request) {
@@ -12,6 +16,13 @@ pub view NoteList(request: Request) {
           <h3>{note.number}</h3>
           <small class="muted recorded">{locale.date(note.date)}</small>
           <b class="number end note-total">{words.money(note.answers.sum(it => it.amount))}</b>
+          <button
+            class="ghost icon"
+            aria-label="Remove note {note.number}"
+            on.click={ask_to_remove(request.number, note)}
+          >
+            <Icon name={icons.trash_2}/>
+          </button>
         </div>
         if not note.remark.is_empty() { <p class="remark">{note.remark}</p> }
         for j, answer in note.answers key j {
@@ -40,4 +51,30 @@ fn said(answer: Answer) -> Text {
   if answer.refused > 0 { parts.push("{answer.refused} refused") }
   if answer.back > 0 { parts.push("{answer.back} back with you") }
   parts.join(", ")
+}
+
+action ask_to_remove(number: Int, seen: Note) {
+  skip if running
+
+  detail = "Its amounts come off this return, and its packs are unanswered again."
+  if not await dialog.confirm(
+    "Remove note {seen.number}?",
+    detail: detail,
+    accept: "Remove it",
+    is_destructive: true,
+  ) {
+    return
+  }
+
+  state.remove_note(number, seen) catch why {
+    return toasts.show("{seen.number} {why_kept(why)}", kind: :warning, duration: 15s)
+  }
+
+  Window.focus("credit-notes")
+}
+
+fn why_kept(why: NotRemoved) -> Text {
+  :overdraws(deliveries) = why else return "has already been removed."
+  invoices = deliveries.map(it => words.invoice(it)).join(" and ")
+  "can't be removed, since finished returns would then count more packs against {invoices} than were delivered."
 }
