@@ -5,6 +5,7 @@ import ./parts/entry_form
 import ./rules/ledger { Ledger }
 import ./screens/crate
 import ./screens/deliveries
+import ./screens/query
 import ./screens/request
 import ./screens/returns
 import ./screens/review

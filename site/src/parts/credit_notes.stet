@@ -14,6 +14,7 @@ pub view CreditNotes(request: Request) {
       <h2 id="credit-notes" tabindex="-1">"Credit notes"</h2>
       <StatusBadge status={settlement.status(request, state.today)}/>
       <div class="row end">
+        <a class="button ghost" href="/returns/{request.number}/query">"Print a query"</a>
         if not note_form.is_open(request) {
           <button on.click={note_form.open(request)}>
             <Icon name={icons.plus}/>"Record a credit note"
@@ -26,7 +27,7 @@ pub view CreditNotes(request: Request) {
 
     // Until there's a note, the rows would only repeat the statement.
     if not request.notes.is_empty() {
-      <NoteList request={request}/>
+      <NoteList request={request} can_remove={true}/>
       <ComparedRows request={request}/>
     }
   </section>

@@ -8,7 +8,7 @@ import ../rules/notes { Answer, Note }
 import ../state
 import ../words
 
-pub view NoteList(request: Request) {
+pub view NoteList(request: Request, can_remove: Bool = false) {
   <ol class="notes" aria-label="Notes recorded">
     for i, note in request.notes key i {
       <li class="note">
@@ -16,13 +16,15 @@ pub view NoteList(request: Request) {
           <h3>{note.number}</h3>
           <small class="muted recorded">{locale.date(note.date)}</small>
           <b class="number end note-total">{words.money(note.answers.sum(it => it.amount))}</b>
-          <button
-            class="ghost icon"
-            aria-label="Remove note {note.number}"
-            on.click={ask_to_remove(request.number, note)}
-          >
-            <Icon name={icons.trash_2}/>
-          </button>
+          if can_remove {
+            <button
+              class="ghost icon"
+              aria-label="Remove note {note.number}"
+              on.click={ask_to_remove(request.number, note)}
+            >
+              <Icon name={icons.trash_2}/>
+            </button>
+          }
         </div>
         if not note.remark.is_empty() { <p class="remark">{note.remark}</p> }
         for j, answer in note.answers key j {

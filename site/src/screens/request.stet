@@ -21,12 +21,16 @@ view RequestScreen(number: Int) at "/returns/{number}" in Layout {
   if state.ledger.request(number) is some(request) {
     <Finished request={request}/>
   } else {
-    <div class="empty">
-      <h1>"There's no return R-{number}"</h1>
-      <p>"If it was reopened, its labels are no longer valid."</p>
-      <a href="/returns">"See all returns"</a>
-    </div>
+    <NoSuchReturn number={number}/>
   }
+}
+
+pub view NoSuchReturn(number: Int) {
+  <div class="empty">
+    <h1>"There's no return R-{number}"</h1>
+    <p>"If it was reopened, its labels are no longer valid."</p>
+    <a href="/returns">"See all returns"</a>
+  </div>
 }
 
 view Finished(request: Request) {

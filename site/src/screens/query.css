@@ -1,0 +1,3 @@
+@media print {
+  .buttons { display: none }
+}
