@@ -7,7 +7,7 @@ import ./matching { Books }
 import ./notes { Note }
 import ./portions { Portion, packs_from }
 import ./promises {
-  answers_fit, came_back, drawn, is_justified, is_sent, packs_entered, packs_of_line,
+  answered, answers_fit, came_back, drawn, is_justified, is_sent, packs_entered, packs_of_line,
 }
 
 const first_number = 1041
@@ -238,6 +238,9 @@ pub fn Ledger.remove_note(edit self, number: Int, seen: Note) {
     else fail NotRemoved.already_gone
   var after = copy @requests
   after[at].notes.retain(it => it != seen)
+  prove every row: Int {
+    answered(after[at].notes, row) <= answered(@requests[at].notes, row)
+  }
 
   // The packs that it said were back count again, and may have been returned again since.
   out = all_still_out(after)

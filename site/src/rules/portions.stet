@@ -54,6 +54,8 @@ pub fn Portion.credit(self) -> Cents {
 }
 
 pub fn Portion.credit_per_pack(self) -> Cents {
+  claim result >= 0 and @packs * result == published.credit(self)
+
   if @source is some(source) { source.credit_per_pack() } else { 0 }
 }
 

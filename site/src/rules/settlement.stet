@@ -3,7 +3,7 @@ import time { Date }
 import ./goods { Cents }
 import ./ledger { Request }
 import ./notes { Answer, Note }
-import ./promises { answers_fit }
+import ./promises { answered, answers_fit }
 import ./published
 
 const overdue_days = 30
@@ -35,7 +35,27 @@ fn total(notes: [Note], row: Int, part: fn(Answer) -> Int) -> Int {
   notes.sum(note => note.answers.sum(it => if it.row == row { part(it) } else { 0 }))
 }
 
+proof fn answers_add_up(notes: [Note], row: Int) {
+  claim answered(notes, row)
+    == notes.sum(note => note.answers.sum(it => if it.row == row { it.credited } else { 0 }))
+      + notes.sum(note => note.answers.sum(it => if it.row == row { it.refused } else { 0 }))
+      + notes.sum(note => note.answers.sum(it => if it.row == row { it.back } else { 0 }))
+
+  if notes.is_empty() { return }
+  answers_add_up(notes[1..], row)
+  answers = notes[0].answers
+  prove answers.sum(it => if it.row == row { it.credited + it.refused + it.back } else { 0 })
+    == answers.sum(it => if it.row == row { it.credited } else { 0 })
+      + answers.sum(it => if it.row == row { it.refused } else { 0 })
+      + answers.sum(it => if it.row == row { it.back } else { 0 })
+}
+
 pub fn packs_of(request: Request, row: Size) -> Packs {
+  // Each pack is in just one of the four.
+  claim result.credited + result.refused + result.back + result.unanswered
+    == request.portions[row].packs
+
+  proof answers_add_up(request.notes, row)
   Packs {
     credited: total(request.notes, row, it => it.credited),
     refused: total(request.notes, row, it => it.refused),
@@ -62,6 +82,8 @@ pub fn of_row(request: Request, row: Size) -> Tally {
   (packs, price) = (packs_of(request, row), portion.credit_per_pack())
   credited = total(request.notes, row, it => it.amount)
   due = packs.credited * price
+  prove credited >= 0 and price >= 0
+  prove 0 <= packs.credited <= answered(request.notes, row)
   Tally {
     expected: portion.credit(),
     credited,
