@@ -77,7 +77,7 @@ pub spec fn came_back(notes: [Note], portions: [Portion], delivery: Delivery) ->
   }))
 }
 
-spec fn is_from(portions: [Portion], row: Int, delivery: Delivery) -> Bool {
+pub spec fn is_from(portions: [Portion], row: Int, delivery: Delivery) -> Bool {
   portions.get(row) is some(portion)
     and portion.source is some(source)
     and source.delivery == delivery
