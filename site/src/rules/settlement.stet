@@ -84,6 +84,7 @@ pub fn of_row(request: Request, row: Size) -> Tally {
   due = packs.credited * price
   prove credited >= 0 and price >= 0
   prove 0 <= packs.credited <= answered(request.notes, row)
+  prove if answers_fit(request.notes, request.portions) { packs.unanswered >= 0 }
   Tally {
     expected: portion.credit(),
     credited,
