@@ -71,7 +71,7 @@ pub fn overview(portions: [Portion]) -> Text {
   staying = total_packs(portions.filter(portion => portion.bin() == :stays))
   going = total_packs(portions) - staying
   if going == 0 { return "There's nothing to send back." }
-  sent = "{words.packs(going)} to send in {words.boxes(packing.pack(portions).size)}"
+  sent = "{words.packs(going)} to send in {words.boxes(packing.pack(portions, false).size)}"
   if staying == 0 { "{sent}." } else { "{sent}, and {words.packs(staying)} to keep." }
 }
 

@@ -32,7 +32,7 @@ pub live ledger = @saved.value.ledger
 pub live crate = @saved.value.crate
 pub live books = @ledger.books(@today)
 pub live portions = @books.assess(@crate)
-pub live cartons = packing.pack(@portions)
+pub live cartons = packing.pack(@portions, false)
 
 pub fn first_visit_desk() -> Desk { demo.open_desk(current_date()) }
 

@@ -39,7 +39,7 @@ view DeadlineNotice() {
 
 view Pile(bin: Bin) {
   packs = total_packs(state.portions.filter(portion => portion.bin() == bin))
-  boxes = state.cartons.count(carton => carton.bin == bin)
+  boxes = state.cartons.count(carton => carton.bins.has(bin))
 
   <li class="pile bin-{bin.name}">
     <CartonPicture bin={bin} packs={packs}/>

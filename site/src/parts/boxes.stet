@@ -12,12 +12,13 @@ import ../words
 pub view Boxes(cartons: [Carton], number: Int? = none) {
   <ol class="boxes">
     for i, carton in cartons key i {
-      <li class="box bin-{carton.bin.name}">
-        <div class="picture"><CartonPicture bin={carton.bin} packs={carton.packs}/></div>
+      bin = carton.bins[0]
+      <li class="box bin-{bin.name}">
+        <div class="picture"><CartonPicture bin={bin} packs={carton.packs}/></div>
         <div class="label">
-          <h3><BinIcon bin={carton.bin}/>{bins.title(carton.bin)}</h3>
+          <h3><BinIcon bin={bin}/>{bins.title(bin)}</h3>
           <p class="place">"Box {i + 1} of {cartons.size} · {words.packs(carton.packs)}"</p>
-          <p class="handling">{bins.handling(carton.bin)}</p>
+          <p class="handling">{bins.handling(bin)}</p>
           <Contents carton={carton}/>
           if number is some(finished) {
             <p class="route">"From {demo.pharmacy}"<br/>"To " <b>"{demo.wholesaler} Returns"</b></p>

@@ -16,10 +16,19 @@ pub fn capacity(bin: Bin) -> Size {
 // As many of a portion's packs as are in one carton.
 pub data Item { portion: Portion, packs: Size }
 
-pub type Carton { pub readonly bin: Bin, pub readonly items: List<Item>, pub readonly packs: Size }
-  claim @bin != :stays
-  claim every item in @items { item.portion.bin() == @bin }
-  claim @packs == @items.sum(item => item.packs) and @packs <= published.box_size(@bin)
+// Its `bins` are the kinds of goods that are in it.
+pub type Carton {
+  pub readonly bins: List<Bin>,
+  pub readonly items: List<Item>,
+  pub readonly packs: Size,
+}
+  claim not @bins.is_empty() and not @bins.has(:stays)
+  claim every one in @bins {
+    every other in @bins { one == other or published.may_be_joined(one, other) }
+  }
+  claim every item in @items { @bins.has(item.portion.bin()) }
+  claim @packs == @items.sum(item => item.packs)
+  claim every bin in @bins { @packs <= published.box_size(bin) }
 
 spec fn packs_boxed(cartons: [Carton], portion: Portion) -> Int {
   cartons.sum(carton => carton.items.sum(it => if it.portion == portion { it.packs } else { 0 }))
@@ -29,18 +38,30 @@ spec fn packs_to_send(portions: [Portion], portion: Portion) -> Int {
   portions.sum(it => if it == portion and it.bin() != :stays { it.packs } else { 0 })
 }
 
-pub fn pack(portions: [Portion]) -> List<Carton> {
+pub fn pack(portions: [Portion], uses_fewer_boxes: Bool) -> List<Carton> {
+  claim every it: Portion { packs_boxed(result, it) == packs_to_send(portions, it) }
+  claim every carton in result {
+    every item in carton.items { portions.has(item.portion) }
+  }
+
+  claim every carton in result { carton.packs > 0 }
+
+  cartons = pack_by_kind(portions)
+  if uses_fewer_boxes { join_part_full(cartons) } else { cartons }
+}
+
+fn pack_by_kind(portions: [Portion]) -> List<Carton> {
   claim every it: Portion { packs_boxed(result, it) == packs_to_send(portions, it) }
   claim every carton in result {
     every item in carton.items { portions.has(item.portion) }
   }
 
   // No carton is empty, and one is filled before the next of its kind is begun.
-  claim every carton in result { carton.packs > 0 }
+  claim every carton in result { carton.packs > 0 and carton.bins.size == 1 }
   claim every later in 0..result.size {
     every earlier in 0..later {
-      if result[earlier].bin == result[later].bin {
-        result[earlier].packs == published.box_size(result[earlier].bin)
+      if result[earlier].bins[0] == result[later].bins[0] {
+        result[earlier].packs == published.box_size(result[earlier].bins[0])
       }
     }
   }
@@ -49,9 +70,12 @@ pub fn pack(portions: [Portion]) -> List<Carton> {
   var cartons = List<Carton>()
   for at, portion in ordered {
     // The portions are sorted, so a kind of carton that has been left is never come back to.
-    invariant every carton in cartons { Int(carton.bin) <= Int(cartons[cartons.size - 1].bin) }
+    invariant every carton in cartons {
+      Int(carton.bins[0]) <= Int(cartons[cartons.size - 1].bins[0])
+    }
+
     invariant if ordered.get(at) is some(next) {
-      every carton in cartons { Int(carton.bin) <= Int(next.bin()) }
+      every carton in cartons { Int(carton.bins[0]) <= Int(next.bin()) }
     }
 
     if portion.bin() == :stays { continue }
@@ -74,12 +98,12 @@ fn put(edit cartons: List<Carton>, portion: Portion, wanted: Size) -> Size {
   proved require portion.bin() != :stays
 
   bin = portion.bin()
-  has_room = cartons.last() is some(last) and last.bin == bin and last.packs < capacity(bin)
-  if not has_room { cartons.push(Carton { bin, items: [], packs: 0 }) }
+  has_room = cartons.last() is some(last) and last.bins == [bin] and last.packs < capacity(bin)
+  if not has_room { cartons.push(Carton { bins: [bin], items: [], packs: 0 }) }
   edit carton = cartons[cartons.size - 1]
   packs = min(wanted, capacity(bin) - carton.packs)
   carton = Carton {
-    bin,
+    ..carton,
     items: carton.items + [Item { portion, packs }],
     packs: carton.packs + packs,
   }
@@ -87,23 +111,42 @@ fn put(edit cartons: List<Carton>, portion: Portion, wanted: Size) -> Size {
   packs
 }
 
+// Only the last carton of a kind can be part full, cold ones travel with ice, and resalable stock
+// is never put with unfit packs. That leaves just one pair that might be joined.
+fn join_part_full(take cartons: List<Carton>) -> List<Carton> {
+  recall = cartons.find_last_where(it => it.bins == [:recall]) else return cartons
+  disposal = cartons.find_last_where(it => it.bins == [:disposal]) else return cartons
+  packs = cartons[recall].packs + cartons[disposal].packs
+  if packs > capacity(:recall) { return cartons }
+
+  items = cartons[recall].items + cartons[disposal].items
+  cartons[recall] = Carton { bins: [:recall, :disposal], items, packs }
+  _ = cartons.remove(disposal)
+  cartons
+}
+
 // If a carton has anything that will be sold again, nothing in it is recalled, expired, unsealed or
-// badly stored. And recalled packs are in recall cartons, which hold nothing else.
+// badly stored. And recalled packs are in recall cartons, which hold nothing else unless fewer
+// boxes were asked for.
 pub proof fn unfit_packs_are_kept_apart(
   portions: [Portion],
+  uses_fewer_boxes: Bool,
   deliveries: [Delivery],
   recalls: [Recall],
   today: Date,
 ) {
   require every it in portions { is_justified(it, deliveries, recalls, today) }
-  claim if pack(portions) returns cartons {
+  claim if pack(portions, uses_fewer_boxes) returns cartons {
     every carton in cartons {
-      is_resold = carton.bin.is_for_resale()
+      is_resold = carton.bins.any(bin => bin.is_for_resale())
         or any it in carton.items { it.portion.grade == :resalable }
       every item in carton.items {
         goods = item.portion.line.goods
+        is_recalled = published.is_recalled(goods, recalls)
         (not is_resold or published.is_safe_to_sell(goods, recalls, today))
-          and (carton.bin == :recall) == published.is_recalled(goods, recalls)
+          and (item.portion.bin() == :recall) == is_recalled
+          and (uses_fewer_boxes or carton.bins.has(:recall) == is_recalled)
+          and (not is_recalled or carton.bins.has(:recall))
       }
     }
   }

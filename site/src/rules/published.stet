@@ -92,6 +92,11 @@ pub spec fn box_size(kind: Bin) -> Int {
   if kind == :cold { 16 } else { 48 }
 }
 
+// Cold boxes are never joined, and resalable stock never goes in with any other kind.
+pub spec fn may_be_joined(one: Bin, other: Bin) -> Bool {
+  one != :cold and other != :cold and (one == :restock) == (other == :restock)
+}
+
 // Resalable packs take the newest delivery first, and the rest the oldest. Of two deliveries on one
 // day, the lower invoice comes first.
 pub spec fn comes_before(one: Delivery, other: Delivery, graded: Grade) -> Bool {

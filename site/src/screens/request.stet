@@ -66,7 +66,7 @@ view Finished(request: Request) {
       "There are no labels until the page can save. If it still can't, reload to see what was saved."
     </p>
   } else {
-    <Boxes cartons={packing.pack(request.portions)} number={request.number}/>
+    <Boxes cartons={packing.pack(request.portions, false)} number={request.number}/>
   }
   <section>
     <h2>"Credit for {request.label()}, line by line"</h2>

@@ -68,7 +68,7 @@ view Returns() at "/returns" in Layout {
 }
 
 fn row_for(request: Request) -> Row {
-  cartons = packing.pack(request.portions)
+  cartons = packing.pack(request.portions, false)
   tally = settlement.of(request)
   Row {
     number: request.number,
