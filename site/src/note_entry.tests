@@ -5,7 +5,7 @@ import ./rules/samples { delivered, lines_of, note_of, sound, today }
 // Row 0 has ten packs at $4, row 1 has two that stayed, and row 2 has two that earn nothing.
 fn a_return() -> Request {
   var ledger = Ledger([delivered(1, 10), delivered(99, 2)], [])
-  _ = ledger.file(lines_of([sound(12), Goods { ..sound(2), seal: :opened }]), "Ada", today)
+  _ = ledger.file(lines_of([sound(12), Goods { ..sound(2), seal: :opened }]), "Ada", today, false)
   ledger.requests[0]
 }
 

@@ -1,5 +1,6 @@
-// A slow, plain packer to compare the real one with. It follows README.md's steps for joining to the
-// letter, and doesn't know that only one pair can be joined. A box is the kind of each pack in it.
+// A slow, plain packer to compare the real one with. It follows README.md's steps for joining to
+// the letter, and doesn't know that only one pair can be joined. A box is the kind of each pack in
+// it.
 import ./packing { Carton }
 import ./portions { Bin }
 

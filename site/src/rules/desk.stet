@@ -9,7 +9,13 @@ import ./portions { Portion }
 
 pub type Refusal = out_of_date | nothing_to_send | unsigned
 
-pub type Desk { pub readonly ledger: Ledger, pub readonly crate: List<Line>, next_id: Int }
+pub type Desk {
+  pub readonly ledger: Ledger,
+  pub readonly crate: List<Line>,
+  // It means nothing while the crate is empty, since the first line begins a new crate.
+  pub readonly uses_fewer_boxes: Bool = false,
+  next_id: Int,
+}
   // No two lines have the same id, so a correction or a removal touches just one.
   // allow(slow-guard): A crate is entered by hand.
   claim every later in 0..@crate.size {
@@ -18,6 +24,14 @@ pub type Desk { pub readonly ledger: Ledger, pub readonly crate: List<Line>, nex
   claim every line in @crate { line.id < @next_id }
   // An id isn't used again, since another tab may still be showing its line.
   claim every method { @next_id >= old @next_id }
+  // Each new crate begins without fewer boxes, and has them only once they're asked for.
+  claim every method {
+    if (old @crate).is_empty() { @crate.is_empty() or not @uses_fewer_boxes }
+  }
+  claim every method except [use_fewer_boxes] { old @uses_fewer_boxes or not @uses_fewer_boxes }
+  claim every method except [use_fewer_boxes, add, reopen] {
+    @uses_fewer_boxes == old @uses_fewer_boxes
+  }
   // Only these touch the returns, whatever methods are added later.
   claim every method except [finish, reopen, record_note, remove_note, start_over] {
     @ledger == old @ledger
@@ -34,7 +48,9 @@ pub fn Desk.new(ledger: Ledger) -> Desk { Desk { ledger, crate: [], next_id: 1 }
 
 pub fn Desk.add(edit self, goods: Goods) {
   claim @crate == old @crate + [Line { id: old @next_id, goods }]
+  claim @uses_fewer_boxes == (old @uses_fewer_boxes and not (old @crate).is_empty())
 
+  if @crate.is_empty() { @uses_fewer_boxes = false }
   @crate.push(Line { id: @next_id, goods })
   @next_id += 1
 }
@@ -59,11 +75,24 @@ pub fn Desk.remove(edit self, id: Int) -> Line? {
   @crate.remove(try @crate.find_where(line => line.id == id))
 }
 
+pub fn Desk.use_fewer_boxes(edit self, is_wanted: Bool) {
+  claim @uses_fewer_boxes == is_wanted and @crate == old @crate
+
+  @uses_fewer_boxes = is_wanted
+}
+
 pub fn Desk.portions(self, today: Date) -> List<Portion> { @ledger.books(today).assess(@crate) }
 
 // Files the crate as a request, and returns its number. `shown` is what the person has agreed to,
-// which another tab or a new day may have changed.
-pub fn Desk.finish(edit self, shown: [Portion], signed_by: Str, today: Date) -> Int {
+// which another tab or a new day may have changed. It gets the boxes that they were shown, whatever
+// another tab has chosen since.
+pub fn Desk.finish(
+  edit self,
+  shown: [Portion],
+  signed_by: Str,
+  today: Date,
+  shown_in_fewer_boxes: Bool = false,
+) -> Int {
   claim if fails { identical(self, old self) }
   claim succeeds
     == ((old self).portions(today) == shown
@@ -73,6 +102,7 @@ pub fn Desk.finish(edit self, shown: [Portion], signed_by: Str, today: Date) -> 
     @crate.is_empty()
       and @ledger.requests.last() is some(filed)
       and filed.portions == shown
+      and filed.uses_fewer_boxes == shown_in_fewer_boxes
       and filed.lines == old @crate
       and filed.number == result
       and filed.date == today
@@ -83,7 +113,7 @@ pub fn Desk.finish(edit self, shown: [Portion], signed_by: Str, today: Date) -> 
   if @portions(today) != shown { fail Refusal.out_of_date }
   if shown.all(portion => portion.bin() == :stays) { fail Refusal.nothing_to_send }
   if signed_by.is_blank() { fail Refusal.unsigned }
-  number = @ledger.file(@crate, signed_by.trim(), today)
+  number = @ledger.file(@crate, signed_by.trim(), today, shown_in_fewer_boxes)
   @crate.clear()
   number
 }
@@ -104,6 +134,7 @@ pub fn Desk.reopen(edit self, number: Int, today: Date) -> Bool {
   claim if not result { identical(self, old self) }
   claim if result {
     @ledger.requests == (old @ledger.requests).filter(it => it.number != number)
+      and not @uses_fewer_boxes
   }
 
   // The crate keeps its own lines, and gains exactly the goods of that return.
@@ -118,6 +149,7 @@ pub fn Desk.reopen(edit self, number: Int, today: Date) -> Bool {
   if not is_still_here(request, today) or not request.notes.is_empty() { return false }
   if @ledger.to_reopen_before(request) is not none { return false }
   @ledger.withdraw(number)
+  @uses_fewer_boxes = false
   for line in request.lines { @add(line.goods) }
 
   true

@@ -141,3 +141,44 @@ test "whatever is done, a delivery never pays back more than it cost" (steps: Li
     expect desk.ledger.requests.sum(request => total_credit(request.portions)) <= 10 * 400
   }
 }
+
+test "a crate keeps its fewer boxes until it's finished, emptied or has a return reopened into it" {
+  var desk = desk_with(1)
+  earlier = sign(edit desk)
+  desk.add(sound(1))
+  desk.use_fewer_boxes(true)
+  desk.add(sound(2))
+  expect desk.correct(copy desk.crate[1], sound(3))
+  _ = desk.remove(desk.crate[0].id)
+  expect not desk.reopen(earlier, days_ago(-1))
+  expect desk.uses_fewer_boxes
+
+  match each("finish", "remove", "reopen", "start over") {
+    "finish" => _ = sign(edit desk)
+    "remove" => _ = desk.remove(desk.crate[0].id)
+    "reopen" => _ = desk.reopen(earlier, today)
+    else => desk.start_over([], [])
+  }
+
+  desk.add(sound(1))
+  expect not desk.uses_fewer_boxes
+}
+
+test "asking for fewer boxes for an empty crate doesn't carry over to the next" {
+  var desk = Desk(Ledger([], []))
+  desk.use_fewer_boxes(true)
+  desk.add(sound(1))
+  expect not desk.uses_fewer_boxes
+}
+
+test "a desk that was saved before boxes could be joined is read, and keeps its boxes" {
+  var desk = Desk(Ledger([], [samples.recall_of(sound().batch)]))
+  desk.add(sound(10))
+  desk.add(Goods { ..of_batch(1, packs: 7), seal: :opened })
+  _ = sign(edit desk)
+  desk.add(sound(1))
+  text = json.encode(desk).replace(`,"uses_fewer_boxes":false`, "")
+  read = json.decode<Desk>(text)
+  expect not text.contains("fewer") and read == desk
+  expect read.ledger.requests[0].cartons().map(it => it.packs) == [10, 7]
+}

@@ -5,6 +5,7 @@ import ./batches { Recall }
 import ./goods { Delivery, Line }
 import ./matching { Books }
 import ./notes { Note }
+import ./packing { Carton }
 import ./portions { Portion, packs_from }
 import ./promises {
   answered, answers_fit, came_back, drawn, is_justified, is_sent, packs_entered, packs_of_line,
@@ -20,9 +21,12 @@ pub data Request {
   lines: List<Line>,
   portions: List<Portion>,
   notes: List<Note> = [],
+  uses_fewer_boxes: Bool = false,
 }
 
 pub fn Request.label(self) -> Text { "R-{@number}" }
+
+pub fn Request.cartons(self) -> List<Carton> { packing.pack(@portions, @uses_fewer_boxes) }
 
 // The return as it was signed, which no note changes.
 pub fn Request.as_filed(self) -> Request { Request { ..self, notes: [] } }
@@ -174,7 +178,13 @@ pub fn Ledger.to_reopen_before(self, request: Request) -> Request? {
 }
 
 // Returns the new request's number.
-pub fn Ledger.file(edit self, lines: [Line], signed_by: Str, date: Date) -> Int {
+pub fn Ledger.file(
+  edit self,
+  lines: [Line],
+  signed_by: Str,
+  date: Date,
+  uses_fewer_boxes: Bool,
+) -> Int {
   claim result == old @next_number
   claim @requests.last() is some(filed)
     and @requests == old @requests + [filed]
@@ -183,9 +193,18 @@ pub fn Ledger.file(edit self, lines: [Line], signed_by: Str, date: Date) -> Int 
     and filed.signed_by == signed_by
     and filed.lines == lines
     and filed.notes.is_empty()
+    and filed.uses_fewer_boxes == uses_fewer_boxes
 
   portions = @books(date).assess(lines)
-  @requests.push(Request { number: @next_number, date, signed_by, lines, portions })
+  @requests.push(Request {
+    number: @next_number,
+    date,
+    signed_by,
+    lines,
+    portions,
+    uses_fewer_boxes,
+  })
+
   @next_number += 1
   @next_number - 1
 }

@@ -4,6 +4,7 @@ import json
 import sim
 import time { Date, YearMonth }
 import ./batches { Batch }
+import ./box_model
 import ./desk { Desk }
 import ./goods { Delivery, Goods, History, Seal }
 import ./ledger { Ledger, Request }
@@ -59,6 +60,7 @@ data Return {
   date: Date,
   entries: List<Entry>,
   decisions: List<Decision>,
+  boxes: List<List<Bin>>,
   notes: List<Note> = [],
 }
 
@@ -66,6 +68,7 @@ data Model {
   date: Date = today,
   unreturned: List<Pack> = [],
   crate: List<Entry> = [],
+  is_ticked: Bool = false,
   returns: List<Return> = [],
   next_number: Int = 1041,
   has_had_packs_back: Bool = false,
@@ -140,8 +143,10 @@ fn Model.finish(edit self) -> Int? {
     _ = @unreturned.remove(@unreturned.find(pack) else panic("it was matched"))
   }
 
-  @returns.push(Return { number: @next_number, date: @date, entries: @crate, decisions })
+  boxes = box_model.boxes(decisions.map(it => it.bin), @is_ticked)
+  @returns.push(Return { number: @next_number, date: @date, entries: @crate, decisions, boxes })
   @crate.clear()
+  @is_ticked = false
   @next_number += 1
   @next_number - 1
 }
@@ -156,6 +161,7 @@ fn Model.reopen(edit self, number: Int) -> Bool {
 
   reopened = @returns.remove(at)
   @crate.extend(reopened.entries)
+  @is_ticked = false
   @unreturned.append(reopened.decisions.filter_map(it => it.matched))
   true
 }
@@ -245,9 +251,11 @@ fn agree(portions: [Portion], decisions: [Decision]) {
 fn compare(real: Desk, model: Model) {
   expect real.crate.map(line => line.goods) == model.crate.map(entry => entry.goods())
   agree(real.portions(model.date), model.decisions())
+  expect model.crate.is_empty() or real.uses_fewer_boxes == model.is_ticked
   expect real.ledger.requests.map(it => it.number) == model.returns.map(it => it.number)
   for at, request in real.ledger.requests {
     agree(request.portions, model.returns[at].decisions)
+    expect box_model.kinds_in(request.cartons()) == model.returns[at].boxes
     agree_on_notes(request, model.returns[at], model.date)
   }
 
@@ -262,7 +270,7 @@ fn compare(real: Desk, model: Model) {
 // are worked out from its portions, so they're right too.
 fn check_returns_afresh(ledger: Ledger) {
   var afresh = Ledger(ledger.deliveries, ledger.recalls)
-  for it in ledger.requests { _ = afresh.file(it.lines, it.signed_by, it.date) }
+  for it in ledger.requests { _ = afresh.file(it.lines, it.signed_by, it.date, false) }
 
   expect afresh.requests.map(it => it.portions) == ledger.requests.map(it => it.portions)
 }
@@ -324,10 +332,16 @@ fn take_a_step(edit real: Desk, edit model: Model, stocks: [Stock], step: Step) 
     :remove => {
       at = Sim.below(model.crate.size)
       expect real.remove(real.crate[at].id)?.goods == model.crate.remove(at).goods()
+      if model.crate.is_empty() { model.is_ticked = false }
     }
     :finish => {
       number = some(
-        real.finish(real.portions(model.date), "Ada", model.date)
+        real.finish(
+          real.portions(model.date),
+          "Ada",
+          model.date,
+          shown_in_fewer_boxes: real.uses_fewer_boxes,
+        )
       ) catch :nothing_to_send {
         none
       }
@@ -405,6 +419,12 @@ fn run_session(first: Stock, second: Stock, choices: [Step], length: Int) {
 
   var real = Desk(Ledger(deliveries, [recall_of(Stock.recalled.batch())]))
   for _ in 0..length {
+    if Sim.below(3) == 0 {
+      is_wanted = Sim.below(4) > 0
+      real.use_fewer_boxes(is_wanted)
+      model.is_ticked = is_wanted and not model.crate.is_empty()
+    }
+
     take_a_step(edit real, edit model, [first, second], sim.one_of(choices))
     compare(real, model)
   }

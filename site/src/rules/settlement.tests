@@ -5,7 +5,7 @@ import ./samples { days_ago, delivered, lines_of, note_of, sound, today }
 // Rows 0 and 1 each have ten packs, at $4 and at $3, and row 2 has two that earn nothing.
 fn with_answers(answers: [Answer]) -> Request {
   var ledger = Ledger([delivered(1, 10), delivered(2, 12, paid: 300)], [])
-  _ = ledger.file(lines_of([sound(20), Goods { ..sound(2), seal: :opened }]), "Ada", today)
+  _ = ledger.file(lines_of([sound(20), Goods { ..sound(2), seal: :opened }]), "Ada", today, false)
   Request { ..ledger.requests[0], notes: answers.map(it => note_of("", [it])) }
 }
 
