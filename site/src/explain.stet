@@ -2,7 +2,6 @@
 import time { Date }
 import ./rules/expiry
 import ./rules/matching { Books }
-import ./rules/packing
 import ./rules/policy
 import ./rules/portions { Portion, Source, total_packs }
 import ./words
@@ -67,11 +66,11 @@ fn gap(portion: Portion, books: Books) -> Text {
   "The {policy.window_days(goods.batch.product.climate)}-day return window has closed."
 }
 
-pub fn overview(portions: [Portion]) -> Text {
+pub fn overview(portions: [Portion], boxes: Int) -> Text {
   staying = total_packs(portions.filter(portion => portion.bin() == :stays))
   going = total_packs(portions) - staying
   if going == 0 { return "There's nothing to send back." }
-  sent = "{words.packs(going)} to send in {words.boxes(packing.pack(portions, false).size)}"
+  sent = "{words.packs(going)} to send in {words.boxes(boxes)}"
   if staying == 0 { "{sent}." } else { "{sent}, and {words.packs(staying)} to keep." }
 }
 

@@ -30,10 +30,25 @@ h3 {
 .place { margin: 0.6rem 0.85rem 0; font-weight: 700 }
 .handling { margin: 0 0.85rem 0.6rem; color: var(--bin); font-size: 0.85rem }
 
-.contents { flex: 1; padding: 0.35rem 0.85rem; border-top: 1px solid var(--border) }
+/* A joined box has a heading for each kind. */
+h4 {
+  display: flex;
+  align-items: center;
+  gap: 0.4rem;
+  margin: 0.6rem 0 0;
+  padding: 0.5rem 0.85rem 0;
+  border-top: 2px solid;
+  color: var(--bin);
+  font-size: 1rem;
+  font-weight: 700;
+  letter-spacing: 0.05em;
+  text-transform: uppercase;
+}
+
+.contents { padding: 0.35rem 0.85rem; border-top: 1px solid var(--border) }
 .contents li { display: grid; grid-template-columns: 2.4rem 1fr; padding: 0.3rem 0 }
 
-.route { margin: 0; padding: 0.5rem 0.85rem; border-top: 1px solid var(--border); font-size: 0.8rem }
+.route { margin: auto 0 0; padding: 0.5rem 0.85rem; border-top: 1px solid var(--border); font-size: 0.8rem }
 
 /* A label has to read well from a black-and-white printer that leaves out backgrounds. */
 @media print {

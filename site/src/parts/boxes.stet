@@ -5,21 +5,30 @@ import ./carton_picture { CartonPicture }
 import ../demo
 import ../rules/expiry
 import ../rules/goods { Line }
-import ../rules/packing { Carton }
+import ../rules/packing { Carton, Item }
+import ../rules/portions { Bin }
 import ../words
 
 // Once the return has a `number`, each card is a label to print.
 pub view Boxes(cartons: [Carton], number: Int? = none) {
   <ol class="boxes">
     for i, carton in cartons key i {
-      bin = carton.bins[0]
-      <li class="box bin-{bin.name}">
-        <div class="picture"><CartonPicture bin={bin} packs={carton.packs}/></div>
+      first = carton.bins[0]
+      is_joined = carton.bins.size > 1
+      <li class="box bin-{first.name}">
+        <div class="picture">
+          <CartonPicture bin={first} packs={carton.packs} kinds={kind_of_each_pack(carton)}/>
+        </div>
         <div class="label">
-          <h3><BinIcon bin={bin}/>{bins.title(bin)}</h3>
+          <h3><BinIcon bin={first}/>{carton.bins.map(bin => bins.title(bin)).join(" + ")}</h3>
           <p class="place">"Box {i + 1} of {cartons.size} · {words.packs(carton.packs)}"</p>
-          <p class="handling">{bins.handling(bin)}</p>
-          <Contents carton={carton}/>
+          for bin in carton.bins {
+            <div class="kind bin-{bin.name}">
+              if is_joined { <h4><BinIcon bin={bin}/>{bins.title(bin)}</h4> }
+              <p class="handling">{bins.handling(bin)}</p>
+              <Contents items={carton.items.filter(item => item.portion.bin() == bin)}/>
+            </div>
+          }
           if number is some(finished) {
             <p class="route">"From {demo.pharmacy}"<br/>"To " <b>"{demo.wholesaler} Returns"</b></p>
             <Barcode text="R-{finished}-{i + 1}"/>
@@ -31,9 +40,9 @@ pub view Boxes(cartons: [Carton], number: Int? = none) {
 }
 
 // Each entry gives its condition, since packs of one batch may belong in different boxes.
-view Contents(carton: Carton) {
+view Contents(items: [Item]) {
   <ul class="contents">
-    for line, packs in packs_by_line(carton) key line.id {
+    for line, packs in packs_by_line(items) key line.id {
       goods = line.goods
       <li>
         <b class="count">"{packs} ×"</b>
@@ -50,9 +59,13 @@ view Contents(carton: Carton) {
 }
 
 // Whoever packs a box can't tell which delivery a pack came from, so those are added together.
-fn packs_by_line(carton: Carton) -> Map<Line, Int> {
+fn packs_by_line(items: [Item]) -> Map<Line, Int> {
   var counts = Map<Line, Int>()
-  for item in carton.items { counts.get_or_insert(item.portion.line, 0) += item.packs }
+  for item in items { counts.get_or_insert(item.portion.line, 0) += item.packs }
 
   counts
+}
+
+fn kind_of_each_pack(carton: Carton) -> List<Bin> {
+  carton.items.flat_map(item => List.filled(item.packs, item.portion.bin()))
 }

@@ -5,7 +5,8 @@ import ../rules/portions { Bin }
 // Packs lie in layers of four by four.
 const side = 4
 
-pub view CartonPicture(bin: Bin, packs: Int) {
+// If the packs aren't all of the one kind, `kinds` has that of each.
+pub view CartonPicture(bin: Bin, packs: Int, kinds: [Bin] = []) {
   <svg class="carton bin-{bin.name}" viewBox="-66 -50 132 108" aria-hidden="true">
     <path class="shadow" d="M0 0 58 29 0 58-58 29z"/>
     if bin != :stays {
@@ -16,14 +17,14 @@ pub view CartonPicture(bin: Bin, packs: Int) {
     }
     <path class="floor" d="M0-2 52 24 0 50-52 24z"/>
     <path class="edge" d="M-52 24 0 50 52 24v3L0 53-52 27z"/>
-    for index in 0..min(packs, packing.capacity(bin)) { <Pack index={index}/> }
+    for index in 0..min(packs, packing.capacity(bin)) { <Pack index={index} bin={kinds.get(index) else bin}/> }
   </svg>
 }
 
-view Pack(index: Int) {
+view Pack(index: Int, bin: Bin) {
   (x, y) = position(index)
 
-  <g transform="translate({x} {y})">
+  <g class="bin-{bin.name}" transform="translate({x} {y})">
     <g class="pack" style.animation-delay="{index * 12}ms">
       <path class="top" d="M0-10 12-4 0 2-12-4z"/>
       <path class="left" d="M-12-4 0 2V12L-12 6z"/>

@@ -11,7 +11,6 @@ import ../parts/credit_notes { CreditNotes }
 import ../parts/statement { Statement, Totals }
 import ../rules/desk
 import ../rules/ledger { Request }
-import ../rules/packing
 import ../rules/portions { total_credit }
 import ../state
 import ../words
@@ -35,12 +34,13 @@ pub view NoSuchReturn(number: Int) {
 
 view Finished(request: Request) {
   in_the_way = why_not_reopened(request.number)
+  cartons = request.cartons()
 
   <header>
     <hgroup>
       <h1>"Return {request.label()}"</h1>
       <p>
-        "{explain.overview(request.portions)} "
+        "{explain.overview(request.portions, cartons.size)} "
         <b>"Expect a credit of {words.money(total_credit(request.portions))}."</b>
       </p>
     </hgroup>
@@ -66,7 +66,7 @@ view Finished(request: Request) {
       "There are no labels until the page can save. If it still can't, reload to see what was saved."
     </p>
   } else {
-    <Boxes cartons={packing.pack(request.portions, false)} number={request.number}/>
+    <Boxes cartons={cartons} number={request.number}/>
   }
   <section>
     <h2>"Credit for {request.label()}, line by line"</h2>

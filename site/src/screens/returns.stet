@@ -6,7 +6,6 @@ import extra/data_table
 import ../layout { Layout }
 import ../parts/status_badge { StatusBadge }
 import ../rules/ledger { Request }
-import ../rules/packing
 import ../rules/settlement { Status }
 import ../state
 import ../words
@@ -68,7 +67,7 @@ view Returns() at "/returns" in Layout {
 }
 
 fn row_for(request: Request) -> Row {
-  cartons = packing.pack(request.portions, false)
+  cartons = request.cartons()
   tally = settlement.of(request)
   Row {
     number: request.number,

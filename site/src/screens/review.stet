@@ -12,7 +12,7 @@ view Review() at "/review" in Layout {
   <header>
     <hgroup>
       <h1>"Check and sign"</h1>
-      <p>{explain.overview(state.portions)}</p>
+      <p>{explain.overview(state.portions, state.cartons.size)}</p>
     </hgroup>
     <a class="button ghost" href="/"><Icon name={icons.arrow_left}/>"Back to the crate"</a>
   </header>
