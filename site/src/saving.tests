@@ -13,6 +13,7 @@ table Change  | button: Str {
   remove      | "Remove OME-7731"
   undo        | "Undo"
   load_sample | "Try a sample crate"
+  fewer_boxes | "Use fewer boxes"
   finish      | "Finish and make labels"
   reopen      | "Reopen it"
   record_note | "Record note"
@@ -28,7 +29,10 @@ fn open_before(change: Change, kind: Tab) -> BrowserTab {
   tab = open_blank_tab()
   tab.set_storage_full(kind == :unsaved)
   tab.visit("/")
-  if change is :correct | :remove | :undo | :finish | :reopen { add_packs(tab, "OME-7731", 1) }
+  if change is :correct | :remove | :undo | :fewer_boxes | :finish | :reopen {
+    add_packs(tab, "OME-7731", 1)
+  }
+
   match change {
     :add => steps.enter_packs(tab, "OME-7731", 1)
     :correct => {
@@ -37,7 +41,7 @@ fn open_before(change: Change, kind: Tab) -> BrowserTab {
     }
     :remove | :load_sample => {}
     :undo => tab.click("Remove OME-7731")
-    :finish => steps.sign(tab)
+    :fewer_boxes | :finish => steps.sign(tab)
     :reopen => {
       steps.finish(tab)
       tab.click("Reopen")

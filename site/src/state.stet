@@ -32,7 +32,8 @@ pub live ledger = @saved.value.ledger
 pub live crate = @saved.value.crate
 pub live books = @ledger.books(@today)
 pub live portions = @books.assess(@crate)
-pub live cartons = packing.pack(@portions, false)
+pub live uses_fewer_boxes = @saved.value.uses_fewer_boxes
+pub live cartons = packing.pack(@portions, @uses_fewer_boxes)
 
 pub fn first_visit_desk() -> Desk { demo.open_desk(current_date()) }
 
@@ -102,10 +103,14 @@ pub fn load_sample() {
   })
 }
 
+pub fn use_fewer_boxes(is_wanted: Bool) { _ = change(desk => desk.use_fewer_boxes(is_wanted)) }
+
 // Returns the new request's number.
 pub fn finish(agreed: [Portion], signed_by: Str) -> Int? {
+  // This is read first, since `change` may find that another tab has chosen other boxes.
+  as_shown = @uses_fewer_boxes
   date = refresh_date()
-  change(desk => desk.finish(agreed, signed_by, date))
+  change(desk => desk.finish(agreed, signed_by, date, shown_in_fewer_boxes: as_shown))
 }
 
 pub fn reopen(number: Int) -> Bool? {
