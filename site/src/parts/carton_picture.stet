@@ -17,7 +17,9 @@ pub view CartonPicture(bin: Bin, packs: Int, kinds: [Bin] = []) {
     }
     <path class="floor" d="M0-2 52 24 0 50-52 24z"/>
     <path class="edge" d="M-52 24 0 50 52 24v3L0 53-52 27z"/>
-    for index in 0..min(packs, packing.capacity(bin)) { <Pack index={index} bin={kinds.get(index) else bin}/> }
+    for index in 0..min(packs, packing.capacity(bin)) {
+      <Pack index={index} bin={kinds.get(index) else bin}/>
+    }
   </svg>
 }
 

@@ -31,6 +31,12 @@ pub fn Request.cartons(self) -> List<Carton> { packing.pack(@portions, @uses_few
 // The return as it was signed, which no note changes.
 pub fn Request.as_filed(self) -> Request { Request { ..self, notes: [] } }
 
+// A ledger keeps each return as it was filed, so its boxes and their order never change.
+pub proof fn boxes_are_as_filed(was: Request, now: Request) {
+  require was.as_filed() == now.as_filed()
+  claim if was.cartons() returns before and now.cartons() returns after { before == after }
+}
+
 // The positions of the portions that a note can answer for, in the statement's order.
 pub fn Request.sent_rows(self) -> List<Size> {
   claim every row: Size { result.has(row) == is_sent(@portions, row) }

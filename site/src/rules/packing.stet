@@ -38,13 +38,66 @@ spec fn packs_to_send(portions: [Portion], portion: Portion) -> Int {
   portions.sum(it => if it == portion and it.bin() != :stays { it.packs } else { 0 })
 }
 
+spec fn has_what_it_names(carton: Carton) -> Bool {
+  every bin in carton.bins {
+    any it in carton.items { it.portion.bin() == bin and it.packs > 0 }
+  }
+}
+
+// Each carton has one kind, the kinds are in order, and one carton is filled before the next of its
+// kind is begun.
+spec fn is_by_kind(cartons: [Carton]) -> Bool {
+  have_one_kind = every carton in cartons { carton.bins.size == 1 }
+  have_one_kind and every later in 0..cartons.size {
+    every earlier in 0..later {
+      (one, other) = (cartons[earlier].bins[0], cartons[later].bins[0])
+      Int(one) <= Int(other) and (one != other or cartons[earlier].packs == published.box_size(one))
+    }
+  }
+}
+
+spec fn can_be_joined(one: Carton, other: Carton) -> Bool {
+  one.packs + other.packs <= 48 and every bin in one.bins {
+    every it in other.bins { published.may_be_joined(bin, it) }
+  }
+}
+
+spec fn none_can_be_joined(cartons: [Carton]) -> Bool {
+  every later in 0..cartons.size {
+    every earlier in 0..later { not can_be_joined(cartons[earlier], cartons[later]) }
+  }
+}
+
+// Whichever two could be joined have been, whole and in the earlier one's place, and the rest are
+// as they were. So it makes no difference which pair is taken first.
+spec fn is_joined_from(cartons: [Carton], separate: [Carton]) -> Bool {
+  if none_can_be_joined(separate) { return cartons == separate }
+  none_can_be_joined(cartons) and every later in 0..separate.size {
+    every earlier in 0..later {
+      if can_be_joined(separate[earlier], separate[later]) {
+        cartons.size == separate.size - 1
+          and cartons[earlier].items == separate[earlier].items + separate[later].items
+          and cartons[earlier].bins == separate[earlier].bins + separate[later].bins
+          and every at in 0..cartons.size {
+            at == earlier or cartons[at] == separate[if at < later { at } else { at + 1 }]
+          }
+      }
+    }
+  }
+}
+
 pub fn pack(portions: [Portion], uses_fewer_boxes: Bool) -> List<Carton> {
   claim every it: Portion { packs_boxed(result, it) == packs_to_send(portions, it) }
   claim every carton in result {
     every item in carton.items { portions.has(item.portion) }
   }
 
-  claim every carton in result { carton.packs > 0 }
+  // No carton is empty, or names a kind of which it has no packs.
+  claim every carton in result { carton.packs > 0 and has_what_it_names(carton) }
+
+  claim if pack_by_kind(portions) returns separate {
+    if uses_fewer_boxes { is_joined_from(result, separate) } else { result == separate }
+  }
 
   cartons = pack_by_kind(portions)
   if uses_fewer_boxes { join_part_full(cartons) } else { cartons }
@@ -56,24 +109,14 @@ fn pack_by_kind(portions: [Portion]) -> List<Carton> {
     every item in carton.items { portions.has(item.portion) }
   }
 
-  // No carton is empty, and one is filled before the next of its kind is begun.
-  claim every carton in result { carton.packs > 0 and carton.bins.size == 1 }
-  claim every later in 0..result.size {
-    every earlier in 0..later {
-      if result[earlier].bins[0] == result[later].bins[0] {
-        result[earlier].packs == published.box_size(result[earlier].bins[0])
-      }
-    }
-  }
+  claim every carton in result { carton.packs > 0 and has_what_it_names(carton) }
+  claim is_by_kind(result)
 
   ordered = portions.sorted_by(portion => Int(portion.bin()))
   var cartons = List<Carton>()
   for at, portion in ordered {
     // The portions are sorted, so a kind of carton that has been left is never come back to.
-    invariant every carton in cartons {
-      Int(carton.bins[0]) <= Int(cartons[cartons.size - 1].bins[0])
-    }
-
+    invariant is_by_kind(cartons)
     invariant if ordered.get(at) is some(next) {
       every carton in cartons { Int(carton.bins[0]) <= Int(next.bin()) }
     }
@@ -81,6 +124,8 @@ fn pack_by_kind(portions: [Portion]) -> List<Carton> {
     if portion.bin() == :stays { continue }
     var left = portion.packs
     while left > 0 {
+      invariant is_by_kind(cartons)
+      invariant every carton in cartons { Int(carton.bins[0]) <= Int(portion.bin()) }
       invariant every it: Portion {
         packs_boxed(cartons, it)
           == packs_to_send(ordered[..at], it) + if it == portion { portion.packs - left } else { 0 }

@@ -48,7 +48,11 @@ view FewerBoxes() {
     </label>
     <b class="saving" role="status">
       if state.uses_fewer_boxes {
-        if @boxes_saved > 0 { "This saves {words.boxes(@boxes_saved)}." } else { "This saves none." }
+        if @boxes_saved > 0 {
+          "This saves {words.boxes(@boxes_saved)}."
+        } else {
+          "This saves none."
+        }
       }
     </b>
     <small id="fewer-boxes-hint" class="muted">
