@@ -76,3 +76,64 @@ These are gaps that README.md names, or that follow from its rules. I saw each o
 - **Two tabs that save at the same instant lose a line,** 4 times in 4. At 5 ms apart, none was lost.
 - **README.md's question about Restock boxes is still open.** With the tick, 3 ATV-9054 and 10 LOS-4415
   go as two boxes. I agree that the brief requires that.
+
+## January 9, 2027, a second look at the same code (9089d3f)
+
+I drove the built page in Chromium, and looked where the review above didn't. I tried the Print buttons
+through the browser's print dialog, other paper sizes, dark mode, the keyboard alone, Back and Forward
+with forms open, a page restored from the cache, blocked storage, going offline, four time zones and
+locales, huge numbers, odd addresses, Undo, the search, and widths from 320 to 1,024 pixels. With 1,000
+saved returns, the list opened and a line was added in under a second each.
+
+I also took about 1,000 random steps in two tabs, making returns and notes. No delivery was overdrawn,
+no finished return changed, and the page never stopped with an error.
+
+The cases begin as those above do, and the bugs' numbers go on from there.
+
+### Bugs, worst first
+
+**5. The Print buttons leave out most rows of a long return.**
+
+- Input: add 42 lines of 1 ATV-9054 and 42 lines of 1 OME-7731. Finish, and press Print labels and
+  credit. Then open Print a query, and press Print query.
+- Right: each has all 84 rows, which add up to $227.22. The brief asks for the expected credit to be
+  explained, and README.md says that the query has the comparison.
+- Seen: the statement has 1 row, then "[… +83]", then sheets with only column headings, and then the
+  signed total of $227.22. The query has 18 rows and "[… +66]", and none of the omeprazole. The page
+  gives no warning, and pressing again doesn't help. With 83 rows, the statement is whole.
+- To see it, press the page's own button. A PDF that's asked of the browser directly, as by DevTools'
+  `Page.printToPDF`, has every row. I used Chromium's `--kiosk-printing`, with Save as PDF.
+
+**6. A double click on Save changes also saves the half-typed correction that was waiting.**
+
+- Input: add 30 ATV-9054 and 3 AMX-2417. Begin to correct ATV-9054 to 36, but get only as far as "3".
+  Begin to correct AMX-2417, type 4, and double-click Save changes.
+- Right: only AMX-2417 is saved, and the other correction is back in the form, as it is after one click.
+  README.md says that an interrupted correction comes back. The crate has 34 packs, for $90.60, and
+  Check and sign warns that an entry is still open.
+- Seen: ATV-9054 is saved as 3 packs, and the form is empty, with no notice. Check and sign has 7 packs
+  and no warning, and the credit is $24.18. It happens at a phone's width too. This is like bug 1, but
+  on the other button, and it changes the saved crate.
+
+### For the owner to decide
+
+I saw each of these. None breaks a rule in README.md.
+
+- **A mistyped note can become permanent.** On R-1042, record 7 APX-1188 credited for $353.16, a slip
+  for $335.16, and 2 back with you. Finish a return of 5 APX-1188. From the next day, that return can't
+  be reopened and the note can't be removed. No amount can be negative, so the false $18.00 Over stays.
+- **Paying for refused packs later hides a shortfall.** On R-1042, record the 9 APX-1188 as refused and
+  the rest in full. If the wholesaler then pays $400.00 of their $430.92, a second note can take that
+  only as a top-up. The return is Settled, with $400.00 Over and nothing Short. To see the $30.92, you
+  have to remove the first note and enter it again without the refusal.
+- **Typing over a picked batch keeps that batch's expiry.** Pick MET-6602, and then type MET-6348
+  without picking it. The expiry stays 07/2028, so 7 expired packs are told to stay at the pharmacy,
+  though the page says to check the pack. With a batch that was never delivered, such as MET-6601,
+  nothing questions the expiry. This is a new entry, so mending bug 3 may not reach it.
+- **An old return blames its note for not reopening.** With a note, the week-old R-1042 says that it
+  "can't be reopened, since it has a credit note". Removing the note, which has no Undo, doesn't help.
+- **A clock that's ahead on the first visit hides the deliveries.** I first opened the page a year
+  ahead, and then put the clock right. For the recalled LOS-4415, it said "We never delivered this
+  batch to you, so it can't earn credit", with no word of the clock.
+- **On 4 × 6 inch label paper,** two boxes' labels share each sheet, and the statement's Credit column
+  loses its cents.
