@@ -1,10 +1,14 @@
-import test_tabs { BrowserTab, css, open_tab, wait }
+import json
+import test_tabs { BrowserTab, css, open_blank_tab, open_tab, wait }
+import time
+import ../demo
+import ../entry { Entry }
 import ../screens/steps { add_packs }
 
 with test_tabs
 
-fn open_at_width(width: Int, browser: Str = "tab") -> BrowserTab {
-  tab = open_tab("/", browser: browser)
+fn open_at_width(width: Int) -> BrowserTab {
+  tab = open_tab("/")
   tab.resize(width, 800)
   tab
 }
@@ -47,4 +51,68 @@ test "a double click on Save changes doesn't save the correction that was waitin
   tab.type("Loose packs", "36")
   tab.click("Save changes")
   expect tab.texts(css(".pile small"))[0] == "40 packs" and tab.texts(css(".total")) == ["$105.36"]
+}
+
+type Kind = new_entry | correction
+
+// Every draft is for the same batch, so that the form's buttons stay where they are.
+fn open_with(open: Kind, loose: Str, waiting: Kind?, browser: Str) -> BrowserTab {
+  var desk = demo.open_desk(time.Date { year: 2027, month: 3, day: 1 })
+  goods = demo.sample_crate(desk.ledger)[0]
+  for _ in 0..2 { desk.add(goods) }
+
+  var unfinished = Drafts {}
+  for at, (kind, count) in [(waiting, "77"), (some(open), loose)] {
+    line = if (kind else continue) == :correction { desk.crate.get(at) } else { none }
+    unfinished.begin(Draft {
+      typed: Entry { ..Entry.from_goods(goods), loose: count },
+      correcting: line,
+    })
+  }
+
+  tab = open_blank_tab(browser: browser)
+  tab.add_touch_screen()
+  tab.store(:local, "desk", json.encode(desk))
+  tab.store(:session, "drafts", json.encode(unfinished))
+  tab.visit("/")
+  tab
+}
+
+// The second tap lands where the first did, whatever is there by then.
+fn double_tap(tab: BrowserTab, target: Str) {
+  tab.hover(target)
+  place = tab.bounding_box(target)
+  for _ in 0..2 {
+    body = tab.bounding_box(css("body"))
+    tab.finger_down(css("body"), place.x - body.x + 20.0, place.y - body.y + 10.0)
+    tab.finger_up()
+  }
+}
+
+fn outcome(tab: BrowserTab) -> (Text, Text?, Text?) {
+  (tab.screen(), tab.stored(:local, "desk"), tab.stored(:session, "drafts"))
+}
+
+test "a double click or tap on any of the form's buttons does just what one click does" {
+  set_time_limit(120s)
+  open = each(Kind.all)
+  waiting: Kind? = each(none, some(Kind.new_entry), some(Kind.correction))
+  (nth, loose) = each((1, "1"), (1, "unreadable"), (2, "1"))
+  button = css(".entry footer button:nth-child({nth})")
+  once = open_with(open, loose, waiting, "once")
+  once.click(button)
+  expected = outcome(once)
+
+  clicked = open_with(open, loose, waiting, "clicked")
+  clicked.double_click(button)
+  expect outcome(clicked) == expected
+
+  tapped = open_with(open, loose, waiting, "tapped")
+  double_tap(tapped, button)
+  expect outcome(tapped) == expected
+
+  // A later click is a separate press.
+  wait(5s)
+  for tab in [once, clicked] { tab.click(button) }
+  expect outcome(clicked) == outcome(once)
 }
