@@ -18,6 +18,7 @@ import ../words
 live kept = storage.slot("drafts", Drafts {}, area: :session, shows_notice: false)
 var drafts = @kept.value
 var shows_problems = false
+var entries_closed = 0
 
 live typed = @drafts.open.typed
 pub live correcting = @drafts.open.correcting
@@ -46,16 +47,31 @@ pub view EntryForm() {
     <BatchField/>
     <Amounts/>
     <Condition/>
-    <footer>
-      if @correcting is none {
-        <button class="primary"><Icon name={icons.plus}/>"Add to crate"</button>
-        <button type="button" class="ghost" on.click={close_entry()}>"Clear"</button>
-      } else {
-        <button class="primary">"Save changes"</button>
-        <button type="button" class="ghost" on.click={close_entry()}>"Cancel"</button>
-      }
-    </footer>
+    <Buttons key={@entries_closed}/>
   </form>
+}
+
+// Each entry gets buttons of its own. Stet drops the rest of a double click or tap that has put
+// another control in its place, so that can't reach the entry that was waiting.
+view Buttons() {
+  <footer
+    role="presentation"
+    on.mousedown={ignore_if_repeated(event)}
+    on.click={ignore_if_repeated(event)}
+  >
+    if @correcting is none {
+      <button class="primary"><Icon name={icons.plus}/>"Add to crate"</button>
+      <button type="button" id="discard" class="ghost" on.click={discard()}>"Clear"</button>
+    } else {
+      <button class="primary">"Save changes"</button>
+      <button type="button" id="discard" class="ghost" on.click={discard()}>"Cancel"</button>
+    }
+  </footer>
+}
+
+// Nor does the second click take the focus, or send again an entry that was refused.
+fn ignore_if_repeated(event: PointerEvent) {
+  if event.click_count > 1 { event.prevent_default() }
 }
 
 view BatchField() {
@@ -215,6 +231,13 @@ fn submit() {
   Window.focus("batch")
 }
 
+// The button that was pressed is replaced, so its namesake gets the focus.
+fn discard() {
+  was_new = @correcting is none
+  close_entry()
+  if was_new == (@correcting is none) { Window.focus("discard") }
+}
+
 // The notice stays until it's dismissed, since the person may be in another tab.
 fn drop_correction() {
   seen = @correcting else return
@@ -253,5 +276,6 @@ fn begin(next: Draft) {
 
 fn close_entry() {
   @drafts.close()
+  @entries_closed += 1
   @shows_problems = false
 }

@@ -116,3 +116,21 @@ test "a double click or tap on any of the form's buttons does just what one clic
   for tab in [once, clicked] { tab.click(button) }
   expect outcome(clicked) == outcome(once)
 }
+
+test "a double click leaves the focus where one click does, and is refused only once" {
+  tab = open_with(:correction, "1", :correction, "tab")
+  tab.double_click("Save changes")
+  expect tab.is_focused("Batch number")
+
+  damaged = open_with(:new_entry, "1", none, "another")
+  damaged.store(:local, "desk", "damaged")
+  damaged.double_click("Add to crate")
+  expect damaged.count(css("[data-kind=warning]")) == 1
+}
+
+test "the keyboard stays on Clear or Cancel for the entry that was waiting" {
+  (kind, button) = each((Kind.new_entry, "Clear"), (Kind.correction, "Cancel"))
+  tab = open_with(kind, "1", kind, "tab")
+  tab.press_in(button, "enter")
+  expect tab.value("Loose packs") == "77" and tab.is_focused(button)
+}
