@@ -102,3 +102,48 @@ test "picking another batch replaces an expiry that the page filled in" {
   pick_batch(tab, "MET-6602")
   expect tab.value("Expiry") == "07/2028"
 }
+
+test "a correction to another batch replaces the expiry that the line was delivered with" {
+  tab = open_tab("/")
+  add_packs(tab, "MET-6348", 5)
+  if each(false, true) { tab.reload() }
+  tab.click("Correct MET-6348")
+  pick_batch(tab, "MET-6602")
+  tab.click("Save changes")
+  expect tab.texts(css(".facts")) == ["5 packs · Exp. 07/2028 · Intact · Room, 15–25 °C"]
+  expect tab.texts(css(".portion :is(.bin-tag, .credit)")) == ["Restock", "$17.45"]
+}
+
+test "a correction to another batch keeps any other expiry" {
+  tab = open_tab("/")
+  tab.type("Expiry", "02/2027")
+  add_packs(tab, "MET-6348", 5)
+  tab.click("Correct MET-6348")
+  pick_batch(tab, "MET-6602")
+  expect tab.value("Expiry") == "02/2027"
+}
+
+test "typing another batch empties an expiry that the page filled in, and the form asks for one" {
+  tab = open_tab("/")
+  steps.enter_packs(tab, "MET-6602", 7)
+  expect tab.value("Expiry") == "07/2028"
+  if each(false, true) { tab.reload() }
+  tab.type("Batch number", "MET-6348")
+  tab.press("escape")
+  expect tab.value("Expiry") == ""
+  tab.click("Add to crate")
+  expect tab.texts(css(".field-error")) == ["Enter the expiry's month and year, such as 03/2028."]
+  tab.type("Expiry", "01/2027")
+  tab.click("Add to crate")
+  expect tab.texts(css(".portion :is(.bin-tag, .credit)")) == ["Disposal", "$12.95"]
+}
+
+test "a typed expiry stays, even if it's the one that the page had filled in" {
+  tab = open_tab("/")
+  if each(false, true) { pick_batch(tab, "MET-6602") }
+  tab.type("Expiry", "07/2028")
+  tab.type("Batch number", "MET-6348")
+  expect tab.value("Expiry") == "07/2028"
+  pick_batch(tab, "AMX-2417")
+  expect tab.value("Expiry") == "07/2028"
+}
