@@ -4,21 +4,21 @@ import ./entry { Entry }
 import ./rules/goods { History, Line, Seal }
 
 // New packs, or a correction to `correcting`, which is the line as it was when that began.
-pub data Draft { typed: Entry = Entry {}, correcting: Line? = none }
+pub data Draft { typed: Entry = Entry(), correcting: Line? = none }
 
 pub fn Draft.of(line: Line) -> Draft {
   Draft { typed: Entry.from_goods(line.goods), correcting: line }
 }
 
 fn Draft.start(self) -> Entry {
-  if @correcting is some(line) { Entry.from_goods(line.goods) } else { Entry {} }
+  if @correcting is some(line) { Entry.from_goods(line.goods) } else { Entry() }
 }
 
 pub fn Draft.has_changes(self) -> Bool {
   // A change to any field that a person fills in counts, and nothing else does.
   claim result == (filled_in(@typed) != filled_in(@start()))
 
-  Entry { ..@typed, suggested_expiry: "" } != @start()
+  @typed.as_typed() != @start()
 }
 
 spec fn filled_in(entry: Entry) -> (Text, Text, Text, Text, Seal?, History?) {

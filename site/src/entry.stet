@@ -1,4 +1,5 @@
 // What has been typed in the form so far, and what's still wrong with it.
+import json { Json }
 import time { YearMonth }
 import ./rules/batches { Batch }
 import ./rules/expiry
@@ -6,16 +7,31 @@ import ./rules/goods { Goods, History, Seal }
 import ./rules/products { Cases, LoosePacks, Quantity }
 
 // The seal and the history have no default, since a guess could put an opened pack back on sale.
-pub data Entry {
-  batch: Text = "",
-  expiry: Text = "",
-  cases: Text = "",
-  loose: Text = "",
-  seal: Seal? = none,
-  history: History? = none,
+pub type Entry {
+  pub readonly batch: Text = "",
+  pub readonly expiry: Text = "",
+  pub cases: Text = "",
+  pub loose: Text = "",
+  pub seal: Seal? = none,
+  pub history: History? = none,
   // What the page last filled in as the expiry, which tells that from one that was typed.
-  suggested_expiry: Text = "",
+  pub readonly suggested_expiry: Text = "",
+  // The batch that it was filled in for. A draft that an earlier version kept doesn't say.
+  pub readonly suggested_for: Batch? = none,
 }
+  // An expiry that the page filled in for one batch never stands beside another.
+  claim if not @expiry.is_blank()
+      and @expiry == @suggested_expiry
+      and @suggested_for is some(owner) {
+        @batch == owner.label() or (batches.parse(@batch) else owner) == owner
+      }
+
+pub Entry is Json
+
+pub fn Entry.new() -> Entry { Entry {} }
+
+// The same fields, whoever filled them in.
+pub fn Entry.as_typed(self) -> Entry { Entry { ..self, suggested_expiry: "", suggested_for: none } }
 
 pub table Field | advice: Str {
   batch         | "Enter one of our product codes and four digits, such as AMX-2417."
@@ -23,6 +39,10 @@ pub table Field | advice: Str {
   quantity      | "Enter at least one pack, in whole numbers: up to 99 cases and 999 loose packs."
   seal          | "Choose the state of the seals."
   history       | "Choose how the packs were stored."
+}
+
+pub fn Entry.has_typed_expiry(self) -> Bool {
+  not @expiry.is_blank() and @expiry != @suggested_expiry
 }
 
 pub fn Entry.from_goods(goods: Goods) -> Entry {
@@ -40,16 +60,38 @@ pub fn Entry.from_goods(goods: Goods) -> Entry {
 
 // `delivered` is the expiry that the batch was delivered with.
 pub fn Entry.pick(edit self, chosen: Batch, delivered: YearMonth?) {
-  spec was_typed = not (old @expiry).is_blank() and old @expiry != old @suggested_expiry
+  // What a person has said about the packs stays as they said it. Any other expiry is this batch's.
+  claim @batch == chosen.label() and @has_typed_expiry() == (old self).has_typed_expiry()
+  claim if @has_typed_expiry() {
+    @expiry == old @expiry
+  } else if delivered is some(month) {
+    @expiry == expiry.label(month) and @suggested_for == chosen
+  } else {
+    @expiry == ""
+  }
 
-  // What a person has said about the packs stays as they said it.
-  claim if was_typed { @expiry == old @expiry and @suggested_expiry != @expiry }
   claim (@cases, @loose, @seal, @history) == old (@cases, @loose, @seal, @history)
 
   @batch = chosen.label()
   if not @expiry.is_blank() and @expiry != @suggested_expiry { return }
   @expiry = expiry.label(delivered else return)
-  @suggested_expiry = @expiry
+  (@suggested_expiry, @suggested_for) = (@expiry, chosen)
+}
+
+pub fn Entry.enter_batch(edit self, text: Str) {
+  spec is_another = batches.parse(text) is some(named) and named != old @suggested_for
+  claim @batch == text and @has_typed_expiry() == (old self).has_typed_expiry()
+  claim @expiry == if is_another and not @has_typed_expiry() { "" } else { old @expiry }
+  claim @suggested_for == old @suggested_for
+
+  @batch = text
+}
+
+pub fn Entry.enter_expiry(edit self, text: Str) {
+  claim @expiry == text and @batch == old @batch
+  claim @has_typed_expiry() == not text.is_blank()
+
+  @expiry = text
 }
 
 pub fn Entry.quantity(self) -> Quantity? {

@@ -85,7 +85,7 @@ view BatchField() {
       options={suggestions(@typed.batch)}
       aria-invalid={is_flagged(:batch)}
       aria-describedby="problem-batch"
-      on.input={@drafts.open.typed.batch = value}
+      on.input={@drafts.open.typed.enter_batch(value)}
       on.pick={pick(value)}
     >
       view row(option) {
@@ -105,7 +105,8 @@ view Amounts() {
       id="expiry"
       label="Expiry"
       placeholder="MM/YYYY"
-      text={edit @drafts.open.typed.expiry}
+      value={@typed.expiry}
+      on.input={@drafts.open.typed.enter_expiry(value)}
     />
     <TextField
       field={:quantity}
@@ -113,14 +114,16 @@ view Amounts() {
       label="Full cases"
       inputmode="numeric"
       placeholder="0"
-      text={edit @drafts.open.typed.cases}
+      value={@typed.cases}
+      on.input={@drafts.open.typed.cases = value}
     />
     <TextField
       field={:quantity}
       label="Loose packs"
       inputmode="numeric"
       placeholder="0"
-      text={edit @drafts.open.typed.loose}
+      value={@typed.loose}
+      on.input={@drafts.open.typed.loose = value}
     />
     <Problem field={:expiry}/>
     <ExpiryMismatch/>
@@ -143,7 +146,7 @@ view ExpiryMismatch() {
   }
 }
 
-view TextField(field: Field, label: Str, edit text: Text, ...input) {
+view TextField(field: Field, label: Str, ...input) {
   <label>
     {label}
     <input
@@ -151,7 +154,6 @@ view TextField(field: Field, label: Str, edit text: Text, ...input) {
       autocomplete="off"
       aria-invalid={is_flagged(field)}
       aria-describedby="problem-{field.name}"
-      value={edit @text}
     />
   </label>
 }

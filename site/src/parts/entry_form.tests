@@ -64,10 +64,9 @@ fn open_with(open: Kind, loose: Str, waiting: Kind?, browser: Str) -> BrowserTab
   var unfinished = Drafts {}
   for at, (kind, count) in [(waiting, "77"), (some(open), loose)] {
     line = if (kind else continue) == :correction { desk.crate.get(at) } else { none }
-    unfinished.begin(Draft {
-      typed: Entry { ..Entry.from_goods(goods), loose: count },
-      correcting: line,
-    })
+    var entry = Entry.from_goods(goods)
+    entry.loose = count
+    unfinished.begin(Draft { typed: entry, correcting: line })
   }
 
   tab = open_blank_tab(browser: browser)
