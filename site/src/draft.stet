@@ -1,13 +1,22 @@
 // The entry that's open in the form, and those that were interrupted and are waiting for it.
 import json { Json }
 import ./entry { Entry }
-import ./rules/goods { History, Line, Seal }
+import ./rules/goods { Delivery, History, Line, Seal }
 
 // New packs, or a correction to `correcting`, which is the line as it was when that began.
 pub data Draft { typed: Entry = Entry(), correcting: Line? = none }
 
-pub fn Draft.of(line: Line) -> Draft {
-  Draft { typed: Entry.from_goods(line.goods), correcting: line }
+// A line doesn't record who gave its expiry, so one that its batch was delivered with is taken for
+// the page's.
+pub fn Draft.of(line: Line, deliveries: [Delivery]) -> Draft {
+  claim result.correcting == line
+  claim result.typed.has_typed_expiry() == every it in deliveries {
+    it.batch != line.goods.batch or it.expiry != line.goods.expiry
+  }
+
+  goods = line.goods
+  is_as_delivered = deliveries.any(it => it.batch == goods.batch and it.expiry == goods.expiry)
+  Draft { typed: Entry.from_goods(goods, is_expiry_suggested: is_as_delivered), correcting: line }
 }
 
 fn Draft.start(self) -> Entry {

@@ -45,16 +45,21 @@ pub fn Entry.has_typed_expiry(self) -> Bool {
   not @expiry.is_blank() and @expiry != @suggested_expiry
 }
 
-pub fn Entry.from_goods(goods: Goods) -> Entry {
+pub fn Entry.from_goods(goods: Goods, is_expiry_suggested: Bool = false) -> Entry {
   claim result.seal == goods.seal and result.history == goods.history
+  claim result.has_typed_expiry() == not is_expiry_suggested
+  claim if is_expiry_suggested { result.suggested_for == goods.batch }
 
+  month = expiry.label(goods.expiry)
   Entry {
     batch: goods.batch.label(),
-    expiry: expiry.label(goods.expiry),
+    expiry: month,
     cases: "{goods.quantity.cases}",
     loose: "{goods.quantity.loose}",
     seal: goods.seal,
     history: goods.history,
+    suggested_expiry: if is_expiry_suggested { month } else { "" },
+    suggested_for: if is_expiry_suggested { goods.batch } else { none },
   }
 }
 
@@ -72,17 +77,24 @@ pub fn Entry.pick(edit self, chosen: Batch, delivered: YearMonth?) {
 
   claim (@cases, @loose, @seal, @history) == old (@cases, @loose, @seal, @history)
 
+  if not @has_typed_expiry() {
+    @expiry = delivered.map(expiry.label) else ""
+    (@suggested_expiry, @suggested_for) = (@expiry, chosen)
+  }
+
   @batch = chosen.label()
-  if not @expiry.is_blank() and @expiry != @suggested_expiry { return }
-  @expiry = expiry.label(delivered else return)
-  (@suggested_expiry, @suggested_for) = (@expiry, chosen)
 }
 
+// A half-typed batch isn't yet another one, so retyping the same batch keeps its expiry.
 pub fn Entry.enter_batch(edit self, text: Str) {
   spec is_another = batches.parse(text) is some(named) and named != old @suggested_for
   claim @batch == text and @has_typed_expiry() == (old self).has_typed_expiry()
   claim @expiry == if is_another and not @has_typed_expiry() { "" } else { old @expiry }
   claim @suggested_for == old @suggested_for
+
+  if not @has_typed_expiry() and batches.parse(text) is some(typed) and typed != @suggested_for {
+    @expiry = ""
+  }
 
   @batch = text
 }
@@ -91,7 +103,7 @@ pub fn Entry.enter_expiry(edit self, text: Str) {
   claim @expiry == text and @batch == old @batch
   claim @has_typed_expiry() == not text.is_blank()
 
-  @expiry = text
+  (@expiry, @suggested_expiry, @suggested_for) = (text, "", none)
 }
 
 pub fn Entry.quantity(self) -> Quantity? {

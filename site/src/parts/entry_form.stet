@@ -261,7 +261,7 @@ fn show_problems() {
 }
 
 pub fn begin_correction(line: Line) {
-  begin(Draft.of(line))
+  begin(Draft.of(line, state.ledger.deliveries))
   Window.focus("quantity")
 }
 

@@ -76,8 +76,9 @@ test "the crate is kept through a reload, and shared with another tab" {
   expect tab.count(css(".line")) == 9
 }
 
-test "an expiry that's left over from another batch is questioned" {
+test "a typed expiry that's left over from another batch is questioned" {
   tab = open_tab("/")
+  tab.type("Expiry", "01/2027")
   pick_batch(tab, "MET-6348")
   expect tab.count(css(".mismatch")) == 0
   tab.type("Batch number", "MET-6602")
@@ -146,4 +147,24 @@ test "a typed expiry stays, even if it's the one that the page had filled in" {
   expect tab.value("Expiry") == "07/2028"
   pick_batch(tab, "AMX-2417")
   expect tab.value("Expiry") == "07/2028"
+}
+
+test "retyping a batch keeps its expiry, and typing another in a correction empties it" {
+  tab = open_tab("/")
+  add_packs(tab, "MET-6602", 5)
+  tab.click("Correct MET-6602")
+  tab.type("Batch number", "met 6602")
+  expect tab.value("Expiry") == "07/2028"
+  tab.type("Batch number", each("MET-6348", "MET-6601"))
+  expect tab.value("Expiry") == ""
+}
+
+test "a draft from before the page recorded an expiry's batch still opens, and loses it likewise" {
+  tab = open_tab("/")
+  typed = `"batch":"MET-6602","expiry":"07/2028","loose":"7","suggested_expiry":"07/2028"`
+  tab.store(:session, "drafts", `{"open":{"typed":{` + typed + `}},"waiting":[]}`)
+  tab.reload()
+  expect tab.value("Expiry") == "07/2028" and tab.value("Loose packs") == "7"
+  tab.type("Batch number", "MET-6348")
+  expect tab.value("Expiry") == ""
 }
