@@ -2,6 +2,8 @@ import json
 import test_tabs { BrowserTab, css, open_tab }
 import time
 import ../demo
+import ../rules/goods { Goods }
+import ../rules/products { Quantity }
 
 with test_tabs
 
@@ -48,4 +50,53 @@ test "nothing on a joined label is cut off, on a phone or on paper" {
   tab.set_printing(is_printing)
   expect not tab.overflows_horizontally(css("html"))
   expect not tab.overflows_horizontally(css(".box:nth-child(3) .label"))
+}
+
+// Every line is one pack, in the condition that takes the most room to write.
+fn show_lines(tab: BrowserTab, recalled: Int, spoiled: Int) {
+  today = time.Date { year: 2027, month: 3, day: 1 }
+  var desk = demo.open_desk(today)
+  sample = demo.sample_crate(desk.ledger)
+  for at in 0..recalled + spoiled {
+    like = sample[if at < recalled { 2 } else { 0 }]
+    desk.add(Goods { ..like, quantity: Quantity { loose: 1 }, seal: :damaged, history: :excursion })
+  }
+
+  number = desk.finish(desk.portions(today), "Ada", today, shown_in_fewer_boxes: true)
+  tab.store(:local, "desk", json.encode(desk))
+  tab.visit("/returns/{number}")
+}
+
+// The kind that each line is listed under.
+fn kinds_listed(tab: BrowserTab) -> List<(Text, Text)> {
+  var heading = "", listed = List<(Text, Text)>()
+  for text in tab.texts(css(".label :is(h3, h4, .batch)")) {
+    if text.contains("-") { listed.push((heading, text)) } else { heading = text }
+  }
+
+  listed.sorted()
+}
+
+test "whatever a box holds, its label fits a sheet, and each line is printed under its kind" {
+  set_time_limit(120s)
+
+  // This is what Letter and A4 both have room for, inside margins of an inch.
+  (width, height) = (602, 864)
+  tab = open_tab("/")
+  tab.resize(width, height)
+  recalled = each(0, 1, 4, 5, 24)
+  for spoiled in [1, 3, 6, 7, 14, 15, 48 - recalled] {
+    show_lines(tab, recalled, spoiled)
+    lines: List<(Text, Text)> =
+      List.filled(spoiled, ("Disposal", "AMX-2417")) + List.filled(recalled, ("Recall", "LOS-4415"))
+    expect tab.count(css(".label")) == 1 and kinds_listed(tab) == lines
+
+    tab.set_printing(true)
+    parts = tab.bounding_boxes(css(".label"))
+    expect parts.all(it => parts[0].y + it.height <= F64(height))
+    expect kinds_listed(tab) == lines
+    expect tab.count(css(".label:has(figure) .handling")) == if recalled > 0 { 2 } else { 1 }
+    expect tab.texts(css(".label")).all(it => it.contains("R-1043") and it.contains("Box 1 of 1"))
+    tab.set_printing(false)
+  }
 }
