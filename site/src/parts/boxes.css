@@ -27,7 +27,7 @@ h3 {
   text-transform: uppercase;
 }
 
-.place { margin: 0.6rem 0.85rem 0; font-weight: 700 }
+.place, .continued { margin: 0.6rem 0.85rem 0; font-weight: 700 }
 .handling { margin: 0 0.85rem 0.6rem; color: var(--bin); font-size: 0.85rem }
 
 /* A joined box has a heading for each kind. */
@@ -50,10 +50,22 @@ h4 {
 
 .route { margin: auto 0 0; padding: 0.5rem 0.85rem; border-top: 1px solid var(--border); font-size: 0.8rem }
 
+.runs-on { margin: 0 0.85rem 0.5rem; font-size: 0.8rem; font-weight: 700 }
+.further h4 { padding-bottom: 0.5rem }
+
+/* On a screen, a label lists all of its lines. */
+@media screen {
+  .runs-on, .further { display: none }
+}
+
 /* A label has to read well from a black-and-white printer that leaves out backgrounds. */
 @media print {
   .boxes { grid-template-columns: 1fr 1fr; break-after: page }
-  .box { display: block; break-inside: avoid }
-  .picture { display: none }
+  .box, .further { display: block; break-inside: avoid }
+  .picture, .contents .printed-further { display: none }
   h3 { border-bottom: 4px solid; background: none; color: var(--bin); font-size: 1.6rem }
+}
+
+@media print and (orientation: landscape) {
+  .label { zoom: 0.75 }
 }

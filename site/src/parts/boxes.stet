@@ -5,9 +5,15 @@ import ./carton_picture { CartonPicture }
 import ../demo
 import ../rules/expiry
 import ../rules/goods { Line }
-import ../rules/packing { Carton, Item }
+import ../rules/packing { Carton }
 import ../rules/portions { Bin }
 import ../words
+
+// A card is never split between sheets, so it prints only the lines that are sure to fit on one.
+// The rest go on further cards.
+const lines_on_label = 6
+const lines_on_joined_label = 4
+const lines_on_further_card = 8
 
 // Once the return has a `number`, each card is a label to print.
 pub view Boxes(cartons: [Carton], number: Int? = none) {
@@ -15,18 +21,20 @@ pub view Boxes(cartons: [Carton], number: Int? = none) {
     for i, carton in cartons key i {
       first = carton.bins[0]
       is_joined = carton.bins.size > 1
+      place = "Box {i + 1} of {cartons.size}"
+      printed = lines_printed_for_each_kind(carton)
       <li class="box bin-{first.name}">
         <div class="picture">
           <CartonPicture bin={first} packs={carton.packs} kinds={kind_of_each_pack(carton)}/>
         </div>
         <div class="label">
           <h3><BinIcon bin={first}/>{carton.bins.map(bin => bins.title(bin)).join(" + ")}</h3>
-          <p class="place">"Box {i + 1} of {cartons.size} · {words.packs(carton.packs)}"</p>
+          <p class="place">"{place} · {words.packs(carton.packs)}"</p>
           for bin in carton.bins {
             <div class="kind bin-{bin.name}">
               if is_joined { <h4><BinIcon bin={bin}/>{bins.title(bin)}</h4> }
               <p class="handling">{bins.handling(bin)}</p>
-              <Contents items={carton.items.filter(item => item.portion.bin() == bin)}/>
+              <Contents lines={lines_of(carton, bin)} printed={printed}/>
             </div>
           }
           if number is some(finished) {
@@ -35,16 +43,36 @@ pub view Boxes(cartons: [Carton], number: Int? = none) {
           }
         </div>
       </li>
+      for bin in carton.bins {
+        lines = lines_of(carton, bin)
+        for from in printed..lines.size by lines_on_further_card {
+          <FurtherCard
+            name={if number is some(finished) { "R-{finished} · {place}" } else { place }}
+            bin={bin}
+            lines={lines[from..min(from + lines_on_further_card, lines.size)]}
+          />
+        }
+      }
     }
   </ol>
 }
 
+view FurtherCard(name: Str, bin: Bin, lines: [(Line, Int)]) {
+  <li class="further bin-{bin.name}">
+    <div class="label">
+      <p class="continued">"{name}, continued"</p>
+      <h4><BinIcon bin={bin}/>{bins.title(bin)}</h4>
+      <Contents lines={lines} printed={lines.size}/>
+    </div>
+  </li>
+}
+
 // Each entry gives its condition, since packs of one batch may belong in different boxes.
-view Contents(items: [Item]) {
+view Contents(lines: [(Line, Int)], printed: Int) {
   <ul class="contents">
-    for line, packs in packs_by_line(items) key line.id {
+    for at, (line, packs) in lines key line.id {
       goods = line.goods
-      <li>
+      <li class.printed-further={at >= printed}>
         <b class="count">"{packs} ×"</b>
         <div class="two-lines">
           {goods.batch.product.title}
@@ -56,14 +84,27 @@ view Contents(items: [Item]) {
       </li>
     }
   </ul>
+  if lines.size > printed {
+    <p class="runs-on">
+      "And {(lines.size - printed).with_noun("more line", "more lines")}, listed after this label."
+    </p>
+  }
+}
+
+fn lines_printed_for_each_kind(carton: Carton) -> Int {
+  if carton.bins.size == 1 { return lines_on_label }
+  all_fit = carton.bins.sum(bin => lines_of(carton, bin).size) <= lines_on_joined_label
+  if all_fit { lines_on_joined_label } else { lines_on_joined_label / carton.bins.size }
 }
 
 // Whoever packs a box can't tell which delivery a pack came from, so those are added together.
-fn packs_by_line(items: [Item]) -> Map<Line, Int> {
+fn lines_of(carton: Carton, bin: Bin) -> List<(Line, Int)> {
   var counts = Map<Line, Int>()
-  for item in items { counts.get_or_insert(item.portion.line, 0) += item.packs }
+  for item in carton.items {
+    if item.portion.bin() == bin { counts.get_or_insert(item.portion.line, 0) += item.packs }
+  }
 
-  counts
+  counts.map((line, packs) => (line, packs))
 }
 
 fn kind_of_each_pack(carton: Carton) -> List<Bin> {

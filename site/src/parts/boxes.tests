@@ -79,21 +79,23 @@ fn kinds_listed(tab: BrowserTab) -> List<(Text, Text)> {
 
 test "whatever a box holds, its label fits a sheet, and each line is printed under its kind" {
   set_time_limit(120s)
-
-  // This is what Letter and A4 both have room for, inside margins of an inch.
-  (width, height) = (602, 864)
   tab = open_tab("/")
-  tab.resize(width, height)
   recalled = each(0, 1, 4, 5, 24)
   for spoiled in [1, 3, 6, 7, 14, 15, 48 - recalled] {
     show_lines(tab, recalled, spoiled)
     lines: List<(Text, Text)> =
       List.filled(spoiled, ("Disposal", "AMX-2417")) + List.filled(recalled, ("Recall", "LOS-4415"))
-    expect tab.count(css(".label")) == 1 and kinds_listed(tab) == lines
+    expect tab.texts(css(".label")).size == 1 and kinds_listed(tab) == lines
 
     tab.set_printing(true)
-    parts = tab.bounding_boxes(css(".label"))
-    expect parts.all(it => parts[0].y + it.height <= F64(height))
+
+    // Letter and A4 both have this much room: sideways, and upright inside margins of an inch.
+    for (width, height) in [(979, 717), (602, 864)] {
+      tab.resize(width, height)
+      parts = tab.bounding_boxes(css(".label"))
+      expect parts.all(it => parts[0].y + it.height <= F64(height))
+    }
+
     expect kinds_listed(tab) == lines
     expect tab.count(css(".label:has(figure) .handling")) == if recalled > 0 { 2 } else { 1 }
     expect tab.texts(css(".label")).all(it => it.contains("R-1043") and it.contains("Box 1 of 1"))
