@@ -8,6 +8,7 @@ import sys
 
 from support import printer
 
+RESTOCK = ["RESTOCK", "Sealed, resalable stock only."]
 RECALL = ["RECALL", "Quarantine. Not for sale or use."]
 DISPOSAL = ["DISPOSAL", "To be destroyed. Not for sale or use."]
 
@@ -64,6 +65,26 @@ def a_label_of_48_lines(tab):
         assert listed(sheets) == [("1", "ATV-9054")] * 48
 
 
+def a_return_of_84_rows(tab):
+    finish(tab, [("ATV-9054", 1, "Intact")] * 42 + [("OME-7731", 1, "Intact")] * 42)
+    rows = [("ATV-9054", "2.46")] * 42 + [("OME-7731", "2.95")] * 42
+    for sheets in printouts(tab, "Print labels and credit"):
+        for box, packs in [(1, 48), (2, 36)]:
+            [sheet] = [it for it in sheets if f"R-1043-{box}" in it]
+            expect_together(sheet, RESTOCK + [f"Box {box} of 2 · {packs} packs"])
+        assert listed(sheets) == [("1", batch) for batch, _ in rows]
+        statement = " ".join(sheets).split("line by line")[1]
+        found = re.findall(r"([A-Z]{3}-\d{4}).*?paid\)? ?\$([\d.]+)", statement)
+        assert found == rows, f"the statement has {len(found)} rows"
+        expect_together(sheets[-1], ["Expected credit $227.22"])
+
+    tab.click("Print a query")
+    for sheets in printouts(tab, "Print query"):
+        found = re.findall(r"([A-Z]{3}-\d{4}).*?\$([\d.]+)", " ".join(sheets))
+        assert found == rows, f"the query has {len(found)} rows"
+        expect_together(sheets[0], ["Query on return R-1043", "$227.22", "ATV-9054"])
+
+
 chromium = shutil.which("chromium") or shutil.which("chromium-browser") or shutil.which("google-chrome")
 if not chromium:
     pathlib.Path(os.environ["SKIP_FILE"]).write_text("there's no Chromium on the PATH")
@@ -71,6 +92,6 @@ if not chromium:
 
 for paper in printer.PAPERS:
     with printer.open_tab(chromium, paper) as tab:
-        for case in [a_joined_label_of_ten_lines, a_label_of_48_lines]:
+        for case in [a_joined_label_of_ten_lines, a_label_of_48_lines, a_return_of_84_rows]:
             print(f"{case.__name__}, on {paper}", flush=True)
             case(tab)
