@@ -211,3 +211,24 @@ test "a long return prints every line of its credit" {
   tab.set_printing(true)
   expect tab.count(css(".statement .credit")) == 80
 }
+
+test "every row of a return is on the page already, so it doesn't matter how that's printed" {
+  set_time_limit(120s)
+  rows = each(1, 84, 300)
+  var full = demo.open_desk(time.Date { year: 2027, month: 3, day: 1 })
+  recalled = demo.sample_crate(full.ledger)[2]
+  for _ in 0..rows {
+    full.add(Goods { ..recalled, quantity: Quantity { loose: 1 } })
+  }
+
+  tab = open_tab("/terms")
+  tab.store(:local, "desk", json.encode(full))
+  tab.visit("/review")
+  expect tab.count(css(".statement .credit")) == rows
+  tab.type("Your name", "Ada")
+  tab.click("The packs are as described above.")
+  tab.click("Finish and make labels")
+  expect tab.count(css(".statement .credit")) == rows
+  tab.click("Print a query")
+  expect tab.count(css(".comparison .batch")) == rows
+}
