@@ -43,7 +43,9 @@ h1 { font-size: 2rem }
   break-inside: avoid;
 }
 
-/* On paper, the statement's fixed columns would leave its reasons no room. */
 @media print {
+  tr { break-inside: avoid }
+
+  /* The statement's fixed columns would leave its reasons no room. */
   .statement :is(col, th, td) { width: auto !important; min-width: 0 !important }
 }

@@ -29,6 +29,11 @@ def serve(site):
             file = site / path.lstrip("/")
             return str(file if file.is_file() else site / "index.html")
 
+        def handle(self):
+            # A tab that moves on drops the requests that it no longer needs.
+            with contextlib.suppress(ConnectionError):
+                super().handle()
+
         def log_message(self, *_):
             pass
 

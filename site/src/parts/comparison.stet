@@ -1,6 +1,7 @@
 // A return's credit notes compared with what was expected, in total and by row.
 import fields
 import extra/data_table
+import ./every_row { EveryRow }
 import ../rules/ledger { Request }
 import ../rules/settlement
 import ../words
@@ -52,24 +53,29 @@ pub view ComparedRows(request: Request) {
   live table = data_table.table(@rows, row => "{row.position}", @columns, is_paged: false)
 
   <data_table.Table table={@table} label="Notes against the expected credit" class="comparison">
-    view cell(row, field) {
-      portion = request.portions.get(row.position) else return
-      packs = settlement.packs_of(request, row.position)
-      match field {
-        "product" => <div class="two-lines">
-          <span>
-            {row.product} " " <span class="batch muted">{portion.line.goods.batch.label()}</span>
-          </span>
-          <small>{words.origin(portion)}</small>
-        </div>
-        "expected" => <Figure cents={row.expected} is_always_shown={true}/>
-        "credited" => <Figure cents={row.credited} packs={packs.credited}/>
-        "awaited" => <Figure cents={row.awaited} packs={packs.unanswered}/>
-        "refused" => <Figure cents={row.refused} packs={packs.refused}/>
-        "back" => <Figure cents={row.back} packs={packs.back}/>
-        "short" => <Figure cents={row.short} is_owed={true}/>
-        else => <Figure cents={row.over}/>
-      }
+    view body() {
+      <EveryRow table={@table}>
+        view cell(row, field) {
+          portion = request.portions.get(row.position) else return
+          packs = settlement.packs_of(request, row.position)
+          match field {
+            "product" => <div class="two-lines">
+              <span>
+                {row.product} " "
+                <span class="batch muted">{portion.line.goods.batch.label()}</span>
+              </span>
+              <small>{words.origin(portion)}</small>
+            </div>
+            "expected" => <Figure cents={row.expected} is_always_shown={true}/>
+            "credited" => <Figure cents={row.credited} packs={packs.credited}/>
+            "awaited" => <Figure cents={row.awaited} packs={packs.unanswered}/>
+            "refused" => <Figure cents={row.refused} packs={packs.refused}/>
+            "back" => <Figure cents={row.back} packs={packs.back}/>
+            "short" => <Figure cents={row.short} is_owed={true}/>
+            else => <Figure cents={row.over}/>
+          }
+        }
+      </EveryRow>
     }
   </data_table.Table>
 }

@@ -2,6 +2,7 @@
 import fields
 import extra/data_table
 import ./bins { BinTag }
+import ./every_row { EveryRow }
 import ../explain
 import ../rules/breakdown
 import ../rules/matching { Books }
@@ -37,18 +38,22 @@ pub view Statement(portions: [Portion], books: Books) {
     data_table.table(@rows, row => "{row.position}", @columns, default_sort: "bin", is_paged: false)
 
   <data_table.Table table={@table} label="Credit, line by line" class="statement">
-    view cell(row, field) {
-      match field {
-        "product" => <div class="two-lines">
-          {row.product}<small class="batch">{row.batch}</small>
-        </div>
-        "bin" => <BinTag bin={row.bin}/>
-        "reason" => <div class="two-lines">
-          {row.reason}<small class="working">{row.working}</small>
-        </div>
-        "credit" => <b class="credit" class.muted={row.credit == 0}>{words.money(row.credit)}</b>
-        else => <span class="packs">"{row.packs}"</span>
-      }
+    view body() {
+      <EveryRow table={@table}>
+        view cell(row, field) {
+          match field {
+            "product" => <div class="two-lines">
+              {row.product}<small class="batch">{row.batch}</small>
+            </div>
+            "bin" => <BinTag bin={row.bin}/>
+            "reason" => <div class="two-lines">
+              {row.reason}<small class="working">{row.working}</small>
+            </div>
+            "credit" => <b class="credit" class.muted={row.credit == 0}>{words.money(row.credit)}</b>
+            else => <span class="packs">"{row.packs}"</span>
+          }
+        }
+      </EveryRow>
     }
   </data_table.Table>
 }
