@@ -230,3 +230,33 @@ test "a note that can't be saved says so, and is kept once the page can save" {
   tab.reload()
   expect tab.count(css(".note")) == if change == :record_note { 1 } else { 0 }
 }
+
+const wont_save =
+  "This browser won't save, so anything new here will be lost when you leave. Try saving again"
+
+const overtaken = "Another tab has saved, so this one can't. A reload is the way on, and it loses what's unsaved here."
+
+test "saving again says to reload once another tab has saved, and otherwise saves" {
+  tab = open_tab("/")
+  tab.set_storage_full(true)
+  add_packs(tab, "ATV-9054", 3)
+  tab.click("Try saving again")
+  expect tab.texts(css(".unsaved")) == [wont_save]
+  tab.set_storage_full(false)
+  if each(false, true) {
+    other = open_tab("/")
+    add_packs(other, "APX-1188", 3)
+    steps.finish(other)
+    tab.click("Try saving again")
+    expect tab.texts(css(".unsaved")) == [overtaken]
+    tab.reload()
+    expect tab.count(css(".unsaved")) == 0 and tab.is_visible("The crate is empty")
+    tab.visit("/returns/1043")
+    expect tab.texts(css(".due dd")) == ["$143.64"]
+  } else {
+    tab.click("Try saving again")
+    expect tab.count(css(".unsaved")) == 0
+    tab.reload()
+    expect tab.texts(css(".line .batch")) == ["ATV-9054"]
+  }
+}
