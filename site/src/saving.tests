@@ -6,6 +6,11 @@ import ./screens/steps { add_packs }
 
 with test_tabs
 
+const wont_save =
+  "This browser won't save, so anything new here will be lost when you leave. Try saving again"
+
+const overtaken = "Another tab has saved, so this one can't. A reload is the way on, and it loses what's unsaved here."
+
 // Every way to change the desk, and the button that makes the change.
 table Change  | button: Str {
   add         | "Add to crate"
@@ -102,7 +107,7 @@ test "no change erases what another tab has saved" {
 
   after = saved_desk(tab)
   if kind == :unsaved {
-    expect after == before and tab.count(css(".unsaved")) == 1
+    expect after == before and tab.texts(css(".unsaved")) == [overtaken]
   } else if change == :start_over {
     // That's meant to erase their return, but not to give its number to another.
     expect after.ledger.requests.map(it => it.number) == [theirs.number + 1, theirs.number + 2]
@@ -231,11 +236,6 @@ test "a note that can't be saved says so, and is kept once the page can save" {
   expect tab.count(css(".note")) == if change == :record_note { 1 } else { 0 }
 }
 
-const wont_save =
-  "This browser won't save, so anything new here will be lost when you leave. Try saving again"
-
-const overtaken = "Another tab has saved, so this one can't. A reload is the way on, and it loses what's unsaved here."
-
 test "saving again says to reload once another tab has saved, and otherwise saves" {
   tab = open_tab("/")
   tab.set_storage_full(true)
@@ -258,5 +258,43 @@ test "saving again says to reload once another tab has saved, and otherwise save
     expect tab.count(css(".unsaved")) == 0
     tab.reload()
     expect tab.texts(css(".line .batch")) == ["ATV-9054"]
+  }
+}
+
+// What a tab couldn't save, and what then became of the storage.
+type Unsaved = first_visit | line | start_over | start_over_after_damage
+type Meanwhile = nothing | saved_and_heard | saved_unheard | erased
+
+test "with room to save, trying again either saves or says to reload, and erases nothing" {
+  set_time_limit(120s)
+  (unsaved, meanwhile) = (each(Unsaved.all), each(Meanwhile.all))
+  tab = open_blank_tab()
+  tab.set_storage_full(unsaved == :first_visit)
+  tab.visit("/")
+  if unsaved == :line { add_packs(tab, "SER-5120", 1) }
+  if unsaved == :start_over_after_damage { tab.store(:local, "desk", "damaged") }
+  tab.set_storage_full(true)
+  if unsaved is :start_over | :start_over_after_damage { steps.start_over(tab) }
+  if unsaved == :line { add_packs(tab, "OME-7731", 1) }
+  tab.click("Try saving again")
+  expect tab.texts(css(".unsaved")) == [wont_save]
+
+  tab.set_storage_full(false)
+  other = open_tab("/", browser: "another")
+  other.click("Try a sample crate")
+  theirs = other.stored(:local, "desk")
+  match meanwhile {
+    :nothing => {}
+    :saved_and_heard => tab.store(:local, "desk", theirs)
+    :saved_unheard => tab.store(:local, "desk", theirs, is_heard: false)
+    :erased => tab.store(:local, "desk", none)
+  }
+
+  tab.click("Try saving again")
+  if meanwhile is :saved_and_heard | :saved_unheard {
+    expect tab.texts(css(".unsaved")) == [overtaken] and tab.stored(:local, "desk") == theirs
+  } else {
+    lines = tab.texts(css(".line"))
+    expect tab.count(css(".unsaved")) == 0 and saved_desk(tab).crate.size == lines.size
   }
 }
