@@ -45,7 +45,12 @@ view StorageProblems() {
       <button class="link" on.click={ask_to_start_over()}>"Start over"</button>
     </p>
   }
-  if state.is_unsaved {
+  if state.is_overtaken {
+    <p class="alert danger unsaved" role="alert">
+      "Another tab has saved, so this one can't. "
+      "A reload is the way on, and it loses what's unsaved here."
+    </p>
+  } else if state.is_unsaved {
     <p class="alert danger unsaved" role="alert">
       "This browser won't save, so anything new here will be lost when you leave. "
       <button class="link" on.click={state.save()}>"Try saving again"</button>

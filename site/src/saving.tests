@@ -276,7 +276,7 @@ test "with room to save, trying again either saves or says to reload, and erases
   tab.set_storage_full(true)
   if unsaved is :start_over | :start_over_after_damage { steps.start_over(tab) }
   if unsaved == :line { add_packs(tab, "OME-7731", 1) }
-  tab.click("Try saving again")
+  if each(false, true) { tab.click("Try saving again") }
   expect tab.texts(css(".unsaved")) == [wont_save]
 
   tab.set_storage_full(false)

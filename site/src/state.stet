@@ -28,6 +28,13 @@ pub live is_unreadable = if @is_unsaved {
   @saved.is_unreadable
 }
 
+// The text that this tab's desk is built on, and whether another had replaced it at the last save.
+var base_text: Text? = none
+var was_replaced = false
+
+// Saving would erase another tab's work, so it goes on failing until a reload.
+pub live is_overtaken = @is_unsaved and @was_replaced and not @is_unreadable
+
 pub live ledger = @saved.value.ledger
 pub live crate = @saved.value.crate
 pub live books = @ledger.books(@today)
@@ -53,9 +60,16 @@ pub fn can_be_read() -> Bool {
   not @is_unreadable
 }
 
+fn look_before_saving() {
+  @saved_text.read_again()
+  if not @is_unsaved { @base_text = @saved_text.found }
+  @was_replaced = @saved_text.found is some(text) and text != @base_text
+}
+
 // Changes the newest saved desk. If that can't be read, it says so and returns none, since a desk
 // that's saved in its place could credit the same packs again.
 fn change<R: Owned, E>(make_change: pure fn(edit Desk) -> R fails E) -> R? fails E {
+  look_before_saving()
   if can_be_read() { return @saved.change(make_change) }
   toasts.show("Nothing can be changed until you start over.", kind: :warning)
   none
@@ -70,7 +84,10 @@ task save_first_desk {
 // Unlike `set`, this keeps whatever another tab has just saved. It also leaves alone what can't be
 // read, unless the change that's waiting to be saved is the Start over that replaces it.
 pub fn save() {
-  @saved_text.read_again()
+  look_before_saving()
+
+  // A slot takes an erased desk for another tab's save, though there's no work there to keep.
+  if @is_unsaved and @saved_text.found is none { return @saved.set(copy @saved.value) }
   @saved.change(_ => {})
 }
 
@@ -140,5 +157,6 @@ pub fn start_over() {
 fn replace_unreadable(date: Date) {
   var desk = copy @saved.value
   demo.renew(edit desk, date)
+  (@base_text, @was_replaced) = (@saved_text.found, false)
   @saved.set(desk)
 }
