@@ -183,3 +183,19 @@ test "a return isn't reopened if it has a note, even one that came while the pag
   expect tab.has_text(css("[data-kind=warning]"), why)
   expect tab.texts(css(".reopen-first")) == [why] and not tab.is_visible("Reopen")
 }
+
+test "a second press credits only the packs that haven't been typed as refused or back" {
+  (name, packs, totals) = each(
+    ("refused", "9", "$475.72 $44.80 $0.00 $430.92 $0.00 $0.00 $0.00"),
+    ("back", "9", "$475.72 $44.80 $0.00 $0.00 $430.92 $0.00 $0.00"),
+    ("refused", "8", "$475.72 $92.68 $0.00 $383.04 $0.00 $0.00 $0.00"),
+  )
+  tab = open_tab("/returns/1042")
+  begin_note(tab, "A")
+  tab.click("Credit the rest in full")
+  tab.type(field(1, name), packs)
+  tab.click("Credit the rest in full")
+  tab.click("Record note")
+  expect advice(tab) == [] and steps.totals(tab) == totals
+  expect tab.texts(css(".return-status")) == ["Settled"]
+}
