@@ -69,11 +69,31 @@ fn suggestion(credited: Str, portion: Portion) -> Text? {
   if 0 < packs <= portion.packs { words.amount(packs * portion.credit_per_pack()) } else { none }
 }
 
+// How many of a row's packs are left to credit, if it should earn and its counts can be read.
+spec fn rest(typed: RowEntry, request: Request) -> Int? {
+  if request.portions[typed.row].credit_per_pack() <= 0 { return none }
+  unanswered = settlement.packs_of(request, typed.row).unanswered
+  max(0, unanswered - (try parse_count(typed.refused)) - (try parse_count(typed.back)))
+}
+
 // Packs that have been typed as refused or back stay so.
 pub fn NoteEntry.credit_the_rest(edit self, request: Request) {
   claim @rows.size == old @rows.size
   claim every at, was in old @rows {
     if was.has_typed_amount() { @rows[at].amount == was.amount }
+  }
+
+  // A row credits just its rest, whatever it had before. With none, the page suggests no money.
+  claim every at, was in old @rows {
+    match rest(was, request) {
+      none => @rows[at] == was
+      some(0) => @rows[at].credited == "" and (was.has_typed_amount() or @rows[at].amount == "")
+      some(packs) => @rows[at].credited == "{packs}"
+    }
+  }
+
+  claim every at, was in old @rows {
+    (@rows[at].refused, @rows[at].back) == (was.refused, was.back)
   }
 
   for edit it in @rows {

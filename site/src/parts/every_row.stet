@@ -3,7 +3,10 @@
 import fields
 import extra/data_table
 
-pub view EveryRow<T: fields.Fields + Owned + Copy>(table: data_table.table<T>, cell: view(T, Text)) {
+pub view EveryRow<T: fields.Fields + Owned + Copy>(
+  table: data_table.table<T>,
+  cell: view(T, Text),
+) {
   for index, row in table.page key row.id {
     <data_table.TableRow table={table} index={index} row={row} cell={cell}/>
   }

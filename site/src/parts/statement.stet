@@ -49,7 +49,9 @@ pub view Statement(portions: [Portion], books: Books) {
             "reason" => <div class="two-lines">
               {row.reason}<small class="working">{row.working}</small>
             </div>
-            "credit" => <b class="credit" class.muted={row.credit == 0}>{words.money(row.credit)}</b>
+            "credit" => <b class="credit" class.muted={row.credit == 0}>
+              {words.money(row.credit)}
+            </b>
             else => <span class="packs">"{row.packs}"</span>
           }
         }
