@@ -60,7 +60,8 @@ pub fn RowEntry.enter(edit self, field: Field, text: Str, portion: Portion) {
   }
 
   if field == :credited and (@is_suggested or @amount.is_blank()) {
-    (@amount, @is_suggested) = (suggestion(text, portion) else "", true)
+    @amount = suggestion(text, portion) else ""
+    @is_suggested = not @amount.is_empty()
   }
 }
 
@@ -100,8 +101,9 @@ pub fn NoteEntry.credit_the_rest(edit self, request: Request) {
     portion = request.portions[it.row]
     (some(refused), some(back)) = (parse_count(it.refused), parse_count(it.back)) else continue
     unanswered = settlement.packs_of(request, it.row).unanswered
-    if portion.credit_per_pack() > 0 and refused < unanswered - back {
-      it.enter(:credited, "{unanswered - refused - back}", portion)
+    if portion.credit_per_pack() > 0 {
+      packs = if refused < unanswered - back { "{unanswered - refused - back}" } else { "" }
+      it.enter(:credited, packs, portion)
     }
   }
 }

@@ -84,6 +84,13 @@ test "the press keeps a typed amount, and leaves a row that has nothing left or 
   expect entry == before
 }
 
+test "a row with nothing left loses its credited packs, and its amount unless that was typed" {
+  (typed, amount): (List<(Field, Str)>, Str) = each(([], ""), ([(:amount, "39")], "39"))
+  var entry = after_typing(typed + [(:credited, "10"), (:refused, "4"), (:back, each("6", "7"))])
+  entry.credit_the_rest(a_return())
+  expect entry.rows[0].credited == "" and entry.rows[0].amount == amount
+}
+
 test "a mistake names its row" {
   field = each(Field.credited, Field.refused, Field.back)
   expect after_typing([(field, each("-1", "1.5", "x"))])
