@@ -1,5 +1,8 @@
 # Reviews
 
+Bugs 1 to 6 below have since been mended, and so has Try saving again. The owner has agreed that a
+Restock box is never joined. The other findings stand, and README.md gives them under Limits.
+
 ## January 9, 2027, after Use fewer boxes (b850c91)
 
 I drove the built page in Chromium, and printed to PDF. I tried double clicks, corrections, reopening,
