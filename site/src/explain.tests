@@ -1,15 +1,10 @@
-import time { YearMonth }
 import ./rules/goods { Delivery, Goods }
-import ./rules/samples { delivered, lines_of, recall_of, sound, today }
+import ./rules/samples { delivered, expiring, lines_of, recall_of, sound, today }
 
 fn reasons(goods: Goods, deliveries: [Delivery], is_recalled: Bool = false) -> List<Text> {
   var books = Books { deliveries, recalls: [], earlier: [], today }
   if is_recalled { books.recalls.push(recall_of(goods.batch)) }
   books.assess(lines_of([goods])).map(portion => reason(portion, books))
-}
-
-fn expiring(year: Int, month: Int) -> Goods {
-  Goods { ..sound(), expiry: YearMonth { year, month } }
 }
 
 test "each way of missing a delivery has its own reason" {

@@ -1,7 +1,6 @@
 // What each change to the desk does to saved data that this tab didn't write.
-import json
 import test_tabs { BrowserTab, css, open_blank_tab, open_tab }
-import ./rules/desk { Desk }
+import ./screens/desks
 import ./screens/steps { add_packs }
 
 with test_tabs
@@ -71,16 +70,10 @@ fn open_before(change: Change, kind: Tab) -> BrowserTab {
 
 // Another tab finishes the crate with these packs added, and this one doesn't hear of it.
 fn finish_unheard(tab: BrowserTab, batch: Str, packs: Int) {
-  other = open_blank_tab(browser: "another")
-  other.store(:local, "desk", tab.stored(:local, "desk"))
-  other.visit("/")
+  other = steps.open_copy(tab)
   add_packs(other, batch, packs)
   steps.finish(other)
-  tab.store(:local, "desk", other.stored(:local, "desk"), is_heard: false)
-}
-
-fn saved_desk(tab: BrowserTab) -> Desk {
-  json.decode<Desk>(tab.stored(:local, "desk") else panic("it was saved"))
+  steps.pass_on_save(other, tab, is_heard: false)
 }
 
 test "packs that another tab has returned don't earn again in one that didn't hear of it" {
@@ -88,7 +81,7 @@ test "packs that another tab has returned don't earn again in one that didn't he
   other = open_tab("/", browser: "another")
   other.click("Try a sample crate")
   steps.finish(other)
-  tab.store(:local, "desk", other.stored(:local, "desk"), is_heard: false)
+  steps.pass_on_save(other, tab, is_heard: false)
   add_packs(tab, "APX-1188", 3)
   expect tab.texts(css(".portion .credit")) == ["$0.00"]
   tab.visit("/returns")
@@ -101,11 +94,11 @@ test "no change erases what another tab has saved" {
   kind = each(Tab.not_hearing, Tab.unsaved)
   tab = open_before(change, kind)
   finish_unheard(tab, "APX-1188", 3)
-  before = saved_desk(tab)
+  before = desks.stored(tab)
   theirs = before.ledger.requests.last() else panic("it was finished")
   tab.click(change.button)
 
-  after = saved_desk(tab)
+  after = desks.stored(tab)
   if kind == :unsaved {
     expect after == before and tab.texts(css(".unsaved")) == [overtaken]
   } else if change == :start_over {
@@ -226,10 +219,10 @@ test "the warning has its own Start over, since on a phone a notice can cover th
 test "a note that can't be saved says so, and is kept once the page can save" {
   change = each(Change.record_note, Change.remove_note)
   tab = open_before(change, :hearing)
-  before = saved_desk(tab)
+  before = desks.stored(tab)
   tab.set_storage_full(true)
   tab.click(change.button)
-  expect tab.count(css(".unsaved")) == 1 and saved_desk(tab) == before
+  expect tab.count(css(".unsaved")) == 1 and desks.stored(tab) == before
   tab.set_storage_full(false)
   tab.click("Try saving again")
   tab.reload()
@@ -295,6 +288,6 @@ test "with room to save, trying again either saves or says to reload, and erases
     expect tab.texts(css(".unsaved")) == [overtaken] and tab.stored(:local, "desk") == theirs
   } else {
     lines = tab.texts(css(".line"))
-    expect tab.count(css(".unsaved")) == 0 and saved_desk(tab).crate.size == lines.size
+    expect tab.count(css(".unsaved")) == 0 and desks.stored(tab).crate.size == lines.size
   }
 }

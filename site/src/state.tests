@@ -1,7 +1,7 @@
-import json
 import random
 import test_tabs { BrowserTab, css, open_blank_tab, open_tab, wait }
 import ./rules/portions { total_credit }
+import ./screens/desks
 import ./screens/steps { open_sample }
 import ./words
 
@@ -181,7 +181,7 @@ test "a label is always for a return that's saved, and its number for no other" 
     }
 
     barcode = tab.texts(css("figcaption")).first() else continue
-    stored = json.decode<Desk>(tab.stored(:local, "desk") else panic("the first visit saved it"))
+    stored = desks.stored(tab)
     request = stored.ledger.requests.first_where(it => barcode == "{it.label()}-1")
     expect tab.texts(css(".due dd")).first()
       == request.map(it => words.money(total_credit(it.portions)))

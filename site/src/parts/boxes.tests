@@ -1,22 +1,13 @@
-import json
 import test_tabs { BrowserTab, css, open_tab }
-import time
-import ../demo
 import ../rules/goods { Goods }
-import ../rules/products { Quantity }
+import ../screens/desks
 
 with test_tabs
 
 // The sample crate's 10 recalled packs and its 14 for disposal share the third box.
 fn open_joined_sample() -> BrowserTab {
-  today = time.Date { year: 2027, month: 3, day: 1 }
-  var desk = demo.open_desk(today)
-  for goods in demo.sample_crate(copy desk.ledger) { desk.add(goods) }
-
-  number = desk.finish(desk.portions(today), "Ada", today, shown_in_fewer_boxes: true)
   tab = open_tab("/")
-  tab.store(:local, "desk", json.encode(desk))
-  tab.visit("/returns/{number}")
+  desks.show_in_fewer_boxes(tab, desks.sample_crate())
   tab
 }
 
@@ -54,17 +45,13 @@ test "nothing on a joined label is cut off, on a phone or on paper" {
 
 // Every line is one pack, in the condition that takes the most room to write.
 fn show_lines(tab: BrowserTab, recalled: Int, spoiled: Int) {
-  today = time.Date { year: 2027, month: 3, day: 1 }
-  var desk = demo.open_desk(today)
-  sample = demo.sample_crate(desk.ledger)
-  for at in 0..recalled + spoiled {
-    like = sample[if at < recalled { 2 } else { 0 }]
-    desk.add(Goods { ..like, quantity: Quantity { loose: 1 }, seal: :damaged, history: :excursion })
-  }
-
-  number = desk.finish(desk.portions(today), "Ada", today, shown_in_fewer_boxes: true)
-  tab.store(:local, "desk", json.encode(desk))
-  tab.visit("/returns/{number}")
+  crate = List.filled(recalled, desks.one_pack_of("LOS-4415"))
+    + List.filled(spoiled, desks.one_pack_of("AMX-2417"))
+  desks.show_in_fewer_boxes(tab, crate.map(it => Goods {
+    ..it,
+    seal: :damaged,
+    history: :excursion,
+  }))
 }
 
 // The kind that each line is listed under.

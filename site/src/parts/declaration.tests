@@ -1,4 +1,4 @@
-import test_tabs { css, open_blank_tab, open_tab, wait }
+import test_tabs { css, open_tab, wait }
 import ../screens/steps { add_packs, open_sample, sign }
 
 with test_tabs
@@ -75,11 +75,8 @@ test "a return is refused if the crate changed without this tab hearing of it" {
 test "a return that's signed before midnight can't be finished after it at the old credit" {
   set_time_limit(120s)
 
-  // The tests begin at 23:00 there, and the latanoprost's window closes 25 hours later.
-  tab = open_blank_tab()
-  tab.set_time_zone("Pacific/Honolulu")
-  wait(30s)
-  tab.visit("/")
+  // The latanoprost's window closes in 25 hours.
+  tab = steps.open_an_hour_before_midnight("/")
   add_packs(tab, "LAT-0712", 1, history: "Fridge, 2–8 °C")
   add_packs(tab, "SER-5120", 1)
   sign(tab)

@@ -1,8 +1,7 @@
 import json
 import test_tabs { BrowserTab, css, open_blank_tab, open_tab, wait }
-import time
-import ../demo
 import ../entry { Entry }
+import ../screens/desks
 import ../screens/steps { add_packs }
 
 with test_tabs
@@ -57,10 +56,8 @@ type Kind = new_entry | correction
 
 // Every draft is for the same batch, so that the form's buttons stay where they are.
 fn open_with(open: Kind, loose: Str, waiting: Kind?, browser: Str) -> BrowserTab {
-  var desk = demo.open_desk(time.Date { year: 2027, month: 3, day: 1 })
-  goods = demo.sample_crate(desk.ledger)[0]
-  for _ in 0..2 { desk.add(goods) }
-
+  goods = desks.sample_of("AMX-2417")
+  desk = desks.with_crate([goods, goods])
   var unfinished = Drafts {}
   for at, (kind, count) in [(waiting, "77"), (some(open), loose)] {
     line = if (kind else continue) == :correction { desk.crate.get(at) } else { none }
@@ -71,7 +68,7 @@ fn open_with(open: Kind, loose: Str, waiting: Kind?, browser: Str) -> BrowserTab
 
   tab = open_blank_tab(browser: browser)
   tab.add_touch_screen()
-  tab.store(:local, "desk", json.encode(desk))
+  desks.store(tab, desk)
   tab.store(:session, "drafts", json.encode(unfinished))
   tab.visit("/")
   tab

@@ -103,7 +103,7 @@ test "a correction doesn't undo one that another tab has made since it began" {
   other.click("Correct AMX-2417")
   other.click("Opened")
   other.click("Save changes")
-  tab.store(:local, "desk", other.stored(:local, "desk"), is_heard: each(true, false))
+  steps.pass_on_save(other, tab, is_heard: each(true, false))
   if tab.is_visible("Save changes") { tab.click("Save changes") }
 
   expect tab.texts(css(".facts")).last()

@@ -1,4 +1,4 @@
-import test_tabs { BrowserTab, css, open_blank_tab, open_tab, wait }
+import test_tabs { BrowserTab, css, open_tab, wait }
 import ../screens/steps { add_packs, begin_note, field }
 
 with test_tabs
@@ -100,7 +100,7 @@ test "of two tabs that answer for the same packs, the second is refused" {
   }
 
   other.click("Record note")
-  tab.store(:local, "desk", other.stored(:local, "desk"), is_heard: each(true, false))
+  steps.pass_on_save(other, tab, is_heard: each(true, false))
   tab.click("Record note")
   expect advice(tab) == ["Earlier notes have answered for all of this row's packs."]
   expect tab.value("Note number") == "CN-7" and tab.value(field(2, "credited")) == "8"
@@ -133,11 +133,7 @@ test "a half-filled note waits on its own return, through a look at other screen
 }
 
 test "a note is dated the day that it's recorded, even if the page hasn't yet seen that day" {
-  // The tests begin just after 09:00 UTC, which is 23:00 there.
-  tab = open_blank_tab()
-  tab.set_time_zone("Pacific/Honolulu")
-  wait(30s)
-  tab.visit("/returns/1041")
+  tab = steps.open_an_hour_before_midnight("/returns/1041")
   begin_note(tab, "CN-1")
   tab.click("Credit the rest in full")
   wait(58m + 100s)

@@ -76,11 +76,10 @@ test "nor is it if another tab returns them while the page is asking, unheard" {
   tab = open_tab("/")
   steps.record_two_back(tab)
   tab.click("Remove note CN-5")
-  other = open_tab("/", browser: "another")
-  other.store(:local, "desk", tab.stored(:local, "desk"))
+  other = steps.open_copy(tab)
   add_packs(other, "APX-1188", 4)
   steps.finish(other)
-  tab.store(:local, "desk", other.stored(:local, "desk"), is_heard: false)
+  steps.pass_on_save(other, tab, is_heard: false)
   tab.click("Remove it")
   expect tab.is_visible(overdraws) and tab.stored(:local, "desk") == other.stored(:local, "desk")
 }

@@ -1,10 +1,5 @@
-import time { YearMonth }
 import ./batches { Batch }
-import ./samples { days_ago, recall_of, sound, today }
-
-fn expiring(year: Int, month: Int) -> Goods {
-  Goods { ..sound(), expiry: YearMonth { year, month } }
-}
+import ./samples { days_ago, expiring, recall_of, sound, today }
 
 test "a pack is good through the last day of its expiry month" {
   expect grade(expiring(2027, 3), [], today) == :short_dated

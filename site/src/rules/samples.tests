@@ -20,6 +20,10 @@ pub fn sound(packs: Int = 1) -> Goods {
   }
 }
 
+pub fn expiring(year: Int, month: Int) -> Goods {
+  Goods { ..sound(), expiry: YearMonth { year, month } }
+}
+
 pub fn recall_of(batch: Batch) -> Recall {
   Recall {
     notice: "N-1",

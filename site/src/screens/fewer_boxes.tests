@@ -1,6 +1,6 @@
 // Use fewer boxes, from the tick to the finished return.
 import test_tabs { BrowserTab, css, open_tab }
-import ./steps { add_packs, field, finish, sign }
+import ./steps { add_packs, field, finish, finish_from_review, sign }
 
 with test_tabs
 
@@ -14,7 +14,7 @@ fn review(tab: BrowserTab, lines: [(Str, Int)]) {
     add_packs(tab, batch, packs, history: history)
   }
 
-  tab.click(css(".bench a"))
+  steps.review(tab)
 }
 
 fn review_17(tab: BrowserTab) { review(tab, [("LOS-4415", 10), ("MET-6348", 7)]) }
@@ -24,12 +24,6 @@ fn open_ticked(lines: [(Str, Int)] = [("LOS-4415", 10), ("MET-6348", 7)]) -> Bro
   review(tab, lines)
   tab.click(tick)
   tab
-}
-
-fn sign_here(tab: BrowserTab) {
-  tab.type("Your name", "Ada")
-  tab.click("The packs are as described above.")
-  tab.click("Finish and make labels")
 }
 
 // Such as "Recall 10, Disposal 7".
@@ -49,7 +43,7 @@ fn credit(tab: BrowserTab) -> Text { tab.texts(css(".due dd")).join(" ") }
 
 fn saving(tab: BrowserTab) -> Text { tab.texts(css(".saving")).join(" ") }
 
-test "case 1: the tick joins two boxes at once, and changes no credit" {
+test "the tick joins two boxes at once, and changes no credit" {
   tab = open_tab("/")
   review_17(tab)
   statement = tab.texts(css(".statement td"))
@@ -62,9 +56,9 @@ test "case 1: the tick joins two boxes at once, and changes no credit" {
   expect boxes(tab) == "Recall 10, Disposal 7" and saving(tab) == ""
 }
 
-test "case 2: the return keeps its one label, and is unticked once it's reopened" {
+test "the return keeps its one label, and is unticked once it's reopened" {
   tab = open_ticked()
-  sign_here(tab)
+  finish_from_review(tab)
   for _ in 0..2 {
     expect tab.texts(css(".box :is(.place, h4, .handling, .count, .batch, figcaption)")) == [
       "Box 1 of 1 · 17 packs",
@@ -84,7 +78,7 @@ test "case 2: the return keeps its one label, and is unticked once it's reopened
   expect not tab.is_checked(tick) and boxes(tab) == "Recall 10, Disposal 7"
 }
 
-test "case 3: 48 packs are joined, and 49 aren't" {
+test "48 packs are joined, and 49 aren't" {
   full = open_ticked(lines: [("LOS-4415", 28), ("MET-6348", 20)])
   expect boxes(full) == "Recall + Disposal 48" and credit(full) == "$180.36"
   over = open_tab("/", browser: "another")
@@ -94,32 +88,32 @@ test "case 3: 48 packs are joined, and 49 aren't" {
   expect saving(over) == "This saves none."
 }
 
-test "case 4: a full box and a cold one are left as they are" {
+test "a full box and a cold one are left as they are" {
   tab = open_ticked(lines: [("ATV-9054", 48), ("INS-3306", 5), ("LOS-4415", 10), ("MET-6348", 7)])
   expect boxes(tab) == "Restock 48, Cold restock 5, Recall + Disposal 17"
   expect credit(tab) == "$378.17"
 }
 
-test "case 5: a cold box isn't joined even to restock" {
+test "a cold box isn't joined even to restock" {
   tab = open_ticked(lines: [("INS-3306", 5), ("ATV-9054", 3)])
   expect boxes(tab) == "Restock 3, Cold restock 5" and credit(tab) == "$201.88"
 }
 
-test "case 6: the joined box takes the earlier one's place" {
+test "the joined box takes the earlier one's place" {
   tab = open_ticked(lines: [("LOS-4415", 50), ("MET-6348", 60)])
   expect boxes(tab) == "Recall 48, Recall + Disposal 14, Disposal 48" and credit(tab) == "$217.36"
   expect tab.texts(css(".box:nth-child(2) :is(.count, .batch)"))
     == ["2 ×", "LOS-4415", "12 ×", "MET-6348"]
 }
 
-test "case 7: each return keeps its own boxes, and the next crate begins unticked" {
+test "each return keeps its own boxes, and the next crate begins unticked" {
   set_time_limit(120s)
   tab = open_tab("/")
   review_17(tab)
-  sign_here(tab)
+  finish_from_review(tab)
   review_17(tab)
   tab.click(tick)
-  sign_here(tab)
+  finish_from_review(tab)
   tab.reload()
   expect tab.is_visible("Return R-1044") and boxes(tab) == "Recall + Disposal 17"
   tab.visit("/returns/1043")
@@ -128,9 +122,9 @@ test "case 7: each return keeps its own boxes, and the next crate begins unticke
   expect not tab.is_checked(tick) and boxes(tab) == "Recall 10, Disposal 7"
 }
 
-test "case 8: a credit note answers for the statement's rows, whatever their box" {
+test "a credit note answers for the statement's rows, whatever their box" {
   tab = open_ticked()
-  sign_here(tab)
+  finish_from_review(tab)
   steps.begin_note(tab, "CN-1")
   for at, (packs, amount) in [(4, "20.40"), (6, "31.24"), (7, "12.95")] {
     tab.type(field(at + 1, "credited"), "{packs}")
@@ -169,26 +163,24 @@ test "a return gets the boxes that its tab showed, whatever another tab has chos
   review_17(tab)
   if each(false, true) { tab.click(tick) }
   before = boxes(tab)
-  other = open_tab("/", browser: "another")
-  other.store(:local, "desk", tab.stored(:local, "desk"))
+  other = steps.open_copy(tab)
   sign(other)
   other.click(tick)
   is_heard = each(false, true)
-  tab.store(:local, "desk", other.stored(:local, "desk"), is_heard: is_heard)
+  steps.pass_on_save(other, tab, is_heard: is_heard)
   shown = boxes(tab)
   expect boxes(other) != before
   expect shown == if is_heard { boxes(other) } else { before }
-  sign_here(tab)
+  finish_from_review(tab)
   expect tab.is_visible("Return R-1043") and boxes(tab) == shown
 }
 
 test "a tick for a crate that another tab has just finished changes neither it nor the next" {
   tab = open_tab("/")
   review_17(tab)
-  other = open_tab("/", browser: "another")
-  other.store(:local, "desk", tab.stored(:local, "desk"))
+  other = steps.open_copy(tab)
   finish(other)
-  tab.store(:local, "desk", other.stored(:local, "desk"), is_heard: false)
+  steps.pass_on_save(other, tab, is_heard: false)
   tab.click(tick)
   review_17(tab)
   expect not tab.is_checked(tick)

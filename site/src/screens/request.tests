@@ -1,10 +1,6 @@
-import json
-import test_tabs { css, open_blank_tab, open_tab, wait }
-import time
+import test_tabs { css, open_tab, wait }
+import ./desks
 import ./steps { add_packs, finish, open_sample }
-import ../demo
-import ../rules/goods { Goods }
-import ../rules/products { Quantity }
 
 with test_tabs
 
@@ -107,11 +103,10 @@ test "reopening is refused if another tab returns the same batch while the page 
   add_packs(tab, "SER-5120", 2)
   finish(tab)
   tab.click("Reopen")
-  other = open_tab("/", browser: "another")
-  other.store(:local, "desk", tab.stored(:local, "desk"))
+  other = steps.open_copy(tab)
   add_packs(other, "SER-5120", 3)
   finish(other)
-  tab.store(:local, "desk", other.stored(:local, "desk"), is_heard: each(true, false))
+  steps.pass_on_save(other, tab, is_heard: each(true, false))
   tab.click("Reopen it")
   expect tab.has_text(css("[data-kind=warning]"), reopen_first)
   expect tab.stored(:local, "desk") == other.stored(:local, "desk")
@@ -120,11 +115,7 @@ test "reopening is refused if another tab returns the same batch while the page 
 }
 
 test "a return can't be reopened after the pharmacy's midnight, even if the page asked before" {
-  // The tests begin just after 09:00 UTC, which is 23:00 there.
-  tab = open_blank_tab()
-  tab.set_time_zone("Pacific/Honolulu")
-  wait(30s)
-  tab.visit("/")
+  tab = steps.open_an_hour_before_midnight("/")
   add_packs(tab, "SER-5120", 2)
   finish(tab)
   wait(58m)
@@ -195,14 +186,8 @@ test "a label's bars, as they're drawn, spell its number in Code 39" {
 
 test "a long return prints every line of its credit" {
   set_time_limit(120s)
-  var full = demo.open_desk(time.Date { year: 2027, month: 3, day: 1 })
-  amoxicillin = demo.sample_crate(full.ledger)[0]
-  for _ in 0..80 {
-    full.add(Goods { ..amoxicillin, quantity: Quantity { loose: 1 } })
-  }
-
   tab = open_tab("/")
-  tab.store(:local, "desk", json.encode(full))
+  desks.store(tab, desks.with_crate(List.filled(80, desks.one_pack_of("AMX-2417"))))
   finish(tab)
 
   // That's 24 packs at $4.20, and 8 at $3.26.
@@ -215,19 +200,11 @@ test "a long return prints every line of its credit" {
 test "every row of a return is on the page already, so it doesn't matter how that's printed" {
   set_time_limit(120s)
   rows = each(1, 84, 300)
-  var full = demo.open_desk(time.Date { year: 2027, month: 3, day: 1 })
-  recalled = demo.sample_crate(full.ledger)[2]
-  for _ in 0..rows {
-    full.add(Goods { ..recalled, quantity: Quantity { loose: 1 } })
-  }
-
   tab = open_tab("/terms")
-  tab.store(:local, "desk", json.encode(full))
+  desks.store(tab, desks.with_crate(List.filled(rows, desks.one_pack_of("LOS-4415"))))
   tab.visit("/review")
   expect tab.count(css(".statement .credit")) == rows
-  tab.type("Your name", "Ada")
-  tab.click("The packs are as described above.")
-  tab.click("Finish and make labels")
+  steps.finish_from_review(tab)
   expect tab.count(css(".statement .credit")) == rows
   tab.click("Print a query")
   expect tab.count(css(".comparison .batch")) == rows
