@@ -1,7 +1,10 @@
-// What each change to the desk does to saved data that this tab didn't write.
+// Saving beside another tab, into storage that's full, and over data that's damaged.
+import random
 import test_tabs { BrowserTab, css, open_blank_tab, open_tab }
+import ./rules/portions { total_credit }
 import ./screens/desks
-import ./screens/steps { add_packs }
+import ./screens/steps { add_packs, open_sample }
+import ./words
 
 with test_tabs
 
@@ -76,6 +79,8 @@ fn finish_unheard(tab: BrowserTab, batch: Str, packs: Int) {
   steps.pass_on_save(other, tab, is_heard: false)
 }
 
+// Another tab's work
+
 test "packs that another tab has returned don't earn again in one that didn't hear of it" {
   tab = open_tab("/")
   other = open_tab("/", browser: "another")
@@ -127,6 +132,182 @@ test "saving again doesn't erase a return that another tab has finished meanwhil
   tab.click("Returns")
   expect tab.texts(css("tbody a")) == ["R-1043", "R-1042", "R-1041"]
   expect tab.texts(css("tbody td"))[2..6] == ["Ada", "1", "3", "$143.64"]
+}
+
+// Full storage
+
+test "a first visit says so if its deliveries can't be saved" {
+  tab = open_blank_tab()
+  tab.set_storage_full(true)
+  tab.visit("/")
+  expect tab.count(css(".unsaved")) == 1
+  tab.set_storage_full(false)
+  tab.click("Try a sample crate")
+  expect tab.count(css(".unsaved")) == 0
+}
+
+test "a return that can't be saved says so" {
+  tab = open_sample()
+  expect tab.count(css(".unsaved")) == 0
+  tab.set_storage_full(true)
+  steps.finish(tab)
+  expect tab.is_visible("Return R-1043") and tab.count(css(".unsaved")) == 1
+}
+
+test "a return gets its labels only once it's saved, so its packs can't be sent twice" {
+  tab = open_sample()
+  tab.set_storage_full(true)
+  steps.finish(tab)
+  expect tab.count(css("figcaption")) == 0 and not tab.is_visible("Print labels and credit")
+  tab.click("Try saving again")
+  expect tab.count(css("figcaption")) == 0
+  tab.set_storage_full(false)
+  tab.click("Try saving again")
+  expect tab.count(css("figcaption")) == 4 and tab.is_visible("Print labels and credit")
+  tab.visit("/")
+  expect tab.is_visible("The crate is empty")
+}
+
+test "a note that can't be saved says so, and is kept once the page can save" {
+  change = each(Change.record_note, Change.remove_note)
+  tab = open_before(change, :hearing)
+  before = desks.stored(tab)
+  tab.set_storage_full(true)
+  tab.click(change.button)
+  expect tab.count(css(".unsaved")) == 1 and desks.stored(tab) == before
+  tab.set_storage_full(false)
+  tab.click("Try saving again")
+  tab.reload()
+  expect tab.count(css(".note")) == if change == :record_note { 1 } else { 0 }
+}
+
+test "saving again says to reload once another tab has saved, and otherwise saves" {
+  tab = open_tab("/")
+  tab.set_storage_full(true)
+  add_packs(tab, "ATV-9054", 3)
+  tab.click("Try saving again")
+  expect tab.texts(css(".unsaved")) == [wont_save]
+  tab.set_storage_full(false)
+  if each(false, true) {
+    other = open_tab("/")
+    add_packs(other, "APX-1188", 3)
+    steps.finish(other)
+    tab.click("Try saving again")
+    expect tab.texts(css(".unsaved")) == [overtaken]
+    tab.reload()
+    expect tab.count(css(".unsaved")) == 0 and tab.is_visible("The crate is empty")
+    tab.visit("/returns/1043")
+    expect tab.texts(css(".due dd")) == ["$143.64"]
+  } else {
+    tab.click("Try saving again")
+    expect tab.count(css(".unsaved")) == 0
+    tab.reload()
+    expect tab.texts(css(".line .batch")) == ["ATV-9054"]
+  }
+}
+
+// What a tab couldn't save, and what then became of the storage.
+type Unsaved = first_visit | line | start_over | start_over_after_damage
+type Meanwhile = nothing | saved_and_heard | saved_unheard | erased
+
+test "with room to save, trying again either saves or says to reload, and erases nothing" {
+  set_time_limit(120s)
+  (unsaved, meanwhile) = (each(Unsaved.all), each(Meanwhile.all))
+  tab = open_blank_tab()
+  tab.set_storage_full(unsaved == :first_visit)
+  tab.visit("/")
+  if unsaved == :line { add_packs(tab, "SER-5120", 1) }
+  if unsaved == :start_over_after_damage { tab.store(:local, "desk", "damaged") }
+  tab.set_storage_full(true)
+  if unsaved is :start_over | :start_over_after_damage { steps.start_over(tab) }
+  if unsaved == :line { add_packs(tab, "OME-7731", 1) }
+  if each(false, true) { tab.click("Try saving again") }
+  expect tab.texts(css(".unsaved")) == [wont_save]
+
+  tab.set_storage_full(false)
+  other = open_tab("/", browser: "another")
+  other.click("Try a sample crate")
+  theirs = other.stored(:local, "desk")
+  match meanwhile {
+    :nothing => {}
+    :saved_and_heard => tab.store(:local, "desk", theirs)
+    :saved_unheard => tab.store(:local, "desk", theirs, is_heard: false)
+    :erased => tab.store(:local, "desk", none)
+  }
+
+  tab.click("Try saving again")
+  if meanwhile is :saved_and_heard | :saved_unheard {
+    expect tab.texts(css(".unsaved")) == [overtaken] and tab.stored(:local, "desk") == theirs
+  } else {
+    lines = tab.texts(css(".line"))
+    expect tab.count(css(".unsaved")) == 0 and desks.stored(tab).crate.size == lines.size
+  }
+}
+
+type Step = finish | finish_in_another_tab | fill_storage | free_storage | reload | start_over
+
+fn send_packs(tab: BrowserTab, packs: Int) {
+  tab.click("Crate")
+  steps.add_packs(tab, "OME-7731", packs)
+  steps.finish(tab)
+}
+
+test "a label is always for a return that's saved, and its number for no other" {
+  set_time_limit(120s)
+
+  // A session takes seconds in Chromium, so there are just a few, each with every kind of step.
+  var rng = random.new(each(1..=8)), plan = List<Step>()
+  plan.extend(Step.all)
+  rng.shuffle(edit plan)
+  tab = open_tab("/")
+  var labeled = Map<Text, Text>()
+  for at, step in plan + [:finish] {
+    match step {
+      :finish => send_packs(tab, at + 1)
+      :finish_in_another_tab => send_packs(open_tab("/"), at + 1)
+      :fill_storage => tab.set_storage_full(true)
+      :free_storage => tab.set_storage_full(false)
+      :reload => tab.reload()
+      :start_over => steps.start_over(tab)
+    }
+
+    barcode = tab.texts(css("figcaption")).first() else continue
+    stored = desks.stored(tab)
+    request = stored.ledger.requests.first_where(it => barcode == "{it.label()}-1")
+    expect tab.texts(css(".due dd")).first()
+      == request.map(it => words.money(total_credit(it.portions)))
+    contents = tab.texts(css(".count")).join(" ")
+    expect labeled.get_or_insert(barcode, contents) == contents
+  }
+}
+
+// Damaged data
+
+test "a look at the page leaves what it can't read as it was, and goes on saying so" {
+  tab = open_tab("/")
+  tab.store(:local, "desk", "damaged")
+  tab.reload()
+  tab.reload()
+  expect tab.count(css(".unreadable")) == 1 and tab.stored(:local, "desk") == "damaged"
+}
+
+test "saved returns that overdraw a delivery aren't believed" {
+  tab = open_sample()
+  text = tab.stored(:local, "desk") else panic("it was saved")
+  expect tab.count(css(".unreadable")) == 0
+  tab.store(:local, "desk", text.replace(`"packs":28`, `"packs":37`))
+  tab.reload()
+  expect tab.count(css(".unreadable")) == 1 and tab.is_visible("The crate is empty")
+}
+
+test "starting over replaces what can't be read" {
+  tab = open_tab("/")
+  tab.store(:local, "desk", "damaged")
+  tab.reload()
+  expect tab.count(css(".unreadable")) == 1
+  steps.start_over(tab)
+  tab.reload()
+  expect tab.count(css(".unreadable")) == 0 and tab.stored(:local, "desk.unread") == "damaged"
 }
 
 test "damaged data stops all work until Start over, which warns about old labels" {
@@ -214,80 +395,4 @@ test "the warning has its own Start over, since on a phone a notice can cover th
   expect not tab.overflows_horizontally(css("html"))
   tab.click("Erase them")
   expect tab.count(css(".unreadable")) == 0
-}
-
-test "a note that can't be saved says so, and is kept once the page can save" {
-  change = each(Change.record_note, Change.remove_note)
-  tab = open_before(change, :hearing)
-  before = desks.stored(tab)
-  tab.set_storage_full(true)
-  tab.click(change.button)
-  expect tab.count(css(".unsaved")) == 1 and desks.stored(tab) == before
-  tab.set_storage_full(false)
-  tab.click("Try saving again")
-  tab.reload()
-  expect tab.count(css(".note")) == if change == :record_note { 1 } else { 0 }
-}
-
-test "saving again says to reload once another tab has saved, and otherwise saves" {
-  tab = open_tab("/")
-  tab.set_storage_full(true)
-  add_packs(tab, "ATV-9054", 3)
-  tab.click("Try saving again")
-  expect tab.texts(css(".unsaved")) == [wont_save]
-  tab.set_storage_full(false)
-  if each(false, true) {
-    other = open_tab("/")
-    add_packs(other, "APX-1188", 3)
-    steps.finish(other)
-    tab.click("Try saving again")
-    expect tab.texts(css(".unsaved")) == [overtaken]
-    tab.reload()
-    expect tab.count(css(".unsaved")) == 0 and tab.is_visible("The crate is empty")
-    tab.visit("/returns/1043")
-    expect tab.texts(css(".due dd")) == ["$143.64"]
-  } else {
-    tab.click("Try saving again")
-    expect tab.count(css(".unsaved")) == 0
-    tab.reload()
-    expect tab.texts(css(".line .batch")) == ["ATV-9054"]
-  }
-}
-
-// What a tab couldn't save, and what then became of the storage.
-type Unsaved = first_visit | line | start_over | start_over_after_damage
-type Meanwhile = nothing | saved_and_heard | saved_unheard | erased
-
-test "with room to save, trying again either saves or says to reload, and erases nothing" {
-  set_time_limit(120s)
-  (unsaved, meanwhile) = (each(Unsaved.all), each(Meanwhile.all))
-  tab = open_blank_tab()
-  tab.set_storage_full(unsaved == :first_visit)
-  tab.visit("/")
-  if unsaved == :line { add_packs(tab, "SER-5120", 1) }
-  if unsaved == :start_over_after_damage { tab.store(:local, "desk", "damaged") }
-  tab.set_storage_full(true)
-  if unsaved is :start_over | :start_over_after_damage { steps.start_over(tab) }
-  if unsaved == :line { add_packs(tab, "OME-7731", 1) }
-  if each(false, true) { tab.click("Try saving again") }
-  expect tab.texts(css(".unsaved")) == [wont_save]
-
-  tab.set_storage_full(false)
-  other = open_tab("/", browser: "another")
-  other.click("Try a sample crate")
-  theirs = other.stored(:local, "desk")
-  match meanwhile {
-    :nothing => {}
-    :saved_and_heard => tab.store(:local, "desk", theirs)
-    :saved_unheard => tab.store(:local, "desk", theirs, is_heard: false)
-    :erased => tab.store(:local, "desk", none)
-  }
-
-  tab.click("Try saving again")
-  if meanwhile is :saved_and_heard | :saved_unheard {
-    expect tab.texts(css(".unsaved")) == [overtaken] and tab.stored(:local, "desk") == theirs
-  } else {
-    lines = tab.texts(css(".line"))
-    expect tab.count(css(".unsaved")) == 0 and desks.stored(tab).crate.size == lines.size
-  }
 }

@@ -1,9 +1,6 @@
-import random
-import test_tabs { BrowserTab, css, open_blank_tab, open_tab, wait }
-import ./rules/portions { total_credit }
-import ./screens/desks
+// The passing days, and starting over. What can go wrong with saving is in saving.tests.
+import test_tabs { css, open_tab, wait }
 import ./screens/steps { open_sample }
-import ./words
 
 with test_tabs
 
@@ -13,34 +10,6 @@ test "the deliveries keep their dates after a visit that changed nothing" {
   wait(240h)
   later = open_tab("/deliveries")
   expect later.texts(css("tbody td"))[2] == "Feb 27, 2027 INV-78374 · 12 days ago"
-}
-
-test "a look at the page leaves what it can't read as it was, and goes on saying so" {
-  tab = open_tab("/")
-  tab.store(:local, "desk", "damaged")
-  tab.reload()
-  tab.reload()
-  expect tab.count(css(".unreadable")) == 1 and tab.stored(:local, "desk") == "damaged"
-}
-
-test "starting over replaces what can't be read" {
-  tab = open_tab("/")
-  tab.store(:local, "desk", "damaged")
-  tab.reload()
-  expect tab.count(css(".unreadable")) == 1
-  steps.start_over(tab)
-  tab.reload()
-  expect tab.count(css(".unreadable")) == 0 and tab.stored(:local, "desk.unread") == "damaged"
-}
-
-test "a first visit says so if its deliveries can't be saved" {
-  tab = open_blank_tab()
-  tab.set_storage_full(true)
-  tab.visit("/")
-  expect tab.count(css(".unsaved")) == 1
-  tab.set_storage_full(false)
-  tab.click("Try a sample crate")
-  expect tab.count(css(".unsaved")) == 0
 }
 
 test "the credit drops by as much as the page warned, on the day that it said" {
@@ -120,72 +89,4 @@ test "the sample isn't added to a crate that another tab has just filled" {
   tab.store(:local, "desk", filled, is_heard: false)
   tab.click("Try a sample crate")
   expect tab.count(css(".line")) == 8
-}
-
-test "saved returns that overdraw a delivery aren't believed" {
-  tab = open_sample()
-  text = tab.stored(:local, "desk") else panic("it was saved")
-  expect tab.count(css(".unreadable")) == 0
-  tab.store(:local, "desk", text.replace(`"packs":28`, `"packs":37`))
-  tab.reload()
-  expect tab.count(css(".unreadable")) == 1 and tab.is_visible("The crate is empty")
-}
-
-test "a return that can't be saved says so" {
-  tab = open_sample()
-  expect tab.count(css(".unsaved")) == 0
-  tab.set_storage_full(true)
-  steps.finish(tab)
-  expect tab.is_visible("Return R-1043") and tab.count(css(".unsaved")) == 1
-}
-
-test "a return gets its labels only once it's saved, so its packs can't be sent twice" {
-  tab = open_sample()
-  tab.set_storage_full(true)
-  steps.finish(tab)
-  expect tab.count(css("figcaption")) == 0 and not tab.is_visible("Print labels and credit")
-  tab.click("Try saving again")
-  expect tab.count(css("figcaption")) == 0
-  tab.set_storage_full(false)
-  tab.click("Try saving again")
-  expect tab.count(css("figcaption")) == 4 and tab.is_visible("Print labels and credit")
-  tab.visit("/")
-  expect tab.is_visible("The crate is empty")
-}
-
-type Step = finish | finish_in_another_tab | fill_storage | free_storage | reload | start_over
-
-fn send_packs(tab: BrowserTab, packs: Int) {
-  tab.click("Crate")
-  steps.add_packs(tab, "OME-7731", packs)
-  steps.finish(tab)
-}
-
-test "a label is always for a return that's saved, and its number for no other" {
-  set_time_limit(120s)
-
-  // A session takes seconds in Chromium, so there are just a few, each with every kind of step.
-  var rng = random.new(each(1..=8)), plan = List<Step>()
-  plan.extend(Step.all)
-  rng.shuffle(edit plan)
-  tab = open_tab("/")
-  var labeled = Map<Text, Text>()
-  for at, step in plan + [:finish] {
-    match step {
-      :finish => send_packs(tab, at + 1)
-      :finish_in_another_tab => send_packs(open_tab("/"), at + 1)
-      :fill_storage => tab.set_storage_full(true)
-      :free_storage => tab.set_storage_full(false)
-      :reload => tab.reload()
-      :start_over => steps.start_over(tab)
-    }
-
-    barcode = tab.texts(css("figcaption")).first() else continue
-    stored = desks.stored(tab)
-    request = stored.ledger.requests.first_where(it => barcode == "{it.label()}-1")
-    expect tab.texts(css(".due dd")).first()
-      == request.map(it => words.money(total_credit(it.portions)))
-    contents = tab.texts(css(".count")).join(" ")
-    expect labeled.get_or_insert(barcode, contents) == contents
-  }
 }
