@@ -1,8 +1,58 @@
 import test_tabs { BrowserTab, css, open_tab }
 import ../rules/goods { Goods }
 import ../screens/desks
+import ../screens/steps { add_packs, finish, open_sample }
 
 with test_tabs
+
+test "each box's label says what kind it is, how to handle it and what's in it" {
+  tab = open_sample()
+  finish(tab)
+  tab.set_printing(true)
+  expect tab.texts(css(".box h3")) == ["Restock", "Cold restock", "Recall", "Disposal"]
+  expect tab.texts(css(".box .handling")) == [
+    "Sealed, resalable stock only.",
+    "Keep at 2–8 °C. Don't freeze.",
+    "Quarantine. Not for sale or use.",
+    "To be destroyed. Not for sale or use.",
+  ]
+  expect [1, 2, 3, 4].map(n => tab.texts(css(".box:nth-child({n}) .batch")).join(" "))
+    == ["AMX-2417 APX-1188", "INS-3306", "LOS-4415", "MET-6348 SER-5120 LAT-0712"]
+}
+
+test "each box's label has its own number and barcode, and prints without the buttons" {
+  tab = open_tab("/")
+  add_packs(tab, "ATV-9054", 50)
+  add_packs(tab, "ATV-9054", 1, seal: "Opened")
+  finish(tab)
+  expect tab.is_visible("Print labels and credit")
+  tab.set_printing(true)
+  expect not tab.is_visible("Print labels and credit")
+  expect tab.texts(css("figcaption")) == ["R-1043-1", "R-1043-2", "R-1043-3"]
+  expect tab.texts(css(".count")) == ["48 ×", "2 ×", "1 ×"]
+  expect tab.has_text(css(".box.bin-disposal"), "Opened")
+
+  // That's five bars for each of eight characters and two marks.
+  expect tab.count(css(".box.bin-disposal rect")) == 50
+}
+
+test "a label's bars, as they're drawn, spell its number in Code 39" {
+  tab = open_tab("/returns/1042")
+  bars = tab.bounding_boxes(css(".box:nth-child(2) rect"))
+  threshold = 2.0 * bars[0].width
+  var read = ""
+  for at, bar in bars {
+    read.add(if bar.width > threshold { "1" } else { "0" })
+    next = bars.get(at + 1) else break
+    is_wide = next.x - bar.x - bar.width > threshold
+    read.add(if is_wide { "1" } else if at % 5 == 4 { " " } else { "0" })
+  }
+
+  // This is *R-1042-2*, with a 1 for each wide bar or space.
+  expect read
+    == "010010100 100000110 010000101 100100001 000110100 "
+      + "000110001 001100001 010000101 001100001 010010100"
+}
 
 // The sample crate's 10 recalled packs and its 14 for disposal share the third box.
 fn open_joined_sample() -> BrowserTab {

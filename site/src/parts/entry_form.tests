@@ -2,9 +2,291 @@ import json
 import test_tabs { BrowserTab, css, open_blank_tab, open_tab, wait }
 import ../entry { Entry }
 import ../screens/desks
-import ../screens/steps { add_packs }
+import ../screens/steps { add_packs, open_sample, pick_batch }
 
 with test_tabs
+
+// Adding packs
+
+test "the next line doesn't inherit the last one's condition" {
+  tab = open_tab("/")
+  add_packs(tab, "SER-5120", 3)
+  expect tab.value("Batch number") == "" and tab.is_focused("Batch number")
+  expect not tab.is_checked("Intact") and not tab.is_checked("Room, 15–25 °C")
+}
+
+test "an unfinished form adds nothing, and says what's missing" {
+  tab = open_tab("/")
+  expect tab.count(css(".field-error")) == 0
+  tab.click("Add to crate")
+  expect tab.count(css(".field-error")) == 5 and tab.is_focused("Batch number")
+  pick_batch(tab, "ser5120")
+  tab.type("Loose packs", "2")
+  tab.click("No record")
+  tab.click("Add to crate")
+  expect tab.texts(css(".field-error")) == ["Choose the state of the seals."]
+  expect tab.is_visible("The crate is empty")
+  tab.click("Clear")
+  expect tab.count(css(".field-error")) == 0 and tab.value("Loose packs") == ""
+}
+
+// The expiry that the page fills in
+
+test "a typed expiry that's left over from another batch is questioned" {
+  tab = open_tab("/")
+  tab.type("Expiry", "01/2027")
+  pick_batch(tab, "MET-6348")
+  expect tab.count(css(".mismatch")) == 0
+  tab.type("Batch number", "MET-6602")
+  expect tab.texts(css(".mismatch"))
+    == ["We delivered this batch with expiry 07/2028. Check the pack."]
+}
+
+test "picking a batch keeps an expiry that was read from the pack" {
+  tab = open_tab("/")
+  tab.type("Expiry", "01/2027")
+  add_packs(tab, "AMX-2417", 5)
+  expect tab.texts(css(".portion .bin-tag")) == ["Disposal"]
+  tab.click("Correct AMX-2417")
+  pick_batch(tab, "amox")
+  expect tab.value("Expiry") == "01/2027" and tab.count(css(".mismatch")) == 1
+}
+
+test "picking another batch replaces an expiry that the page filled in" {
+  tab = open_tab("/")
+  pick_batch(tab, "MET-6348")
+  expect tab.value("Expiry") == "01/2027"
+  pick_batch(tab, "MET-6602")
+  expect tab.value("Expiry") == "07/2028"
+}
+
+test "a correction to another batch replaces the expiry that the line was delivered with" {
+  tab = open_tab("/")
+  add_packs(tab, "MET-6348", 5)
+  if each(false, true) { tab.reload() }
+  tab.click("Correct MET-6348")
+  pick_batch(tab, "MET-6602")
+  tab.click("Save changes")
+  expect tab.texts(css(".facts")) == ["5 packs · Exp. 07/2028 · Intact · Room, 15–25 °C"]
+  expect tab.texts(css(".portion :is(.bin-tag, .credit)")) == ["Restock", "$17.45"]
+}
+
+test "a correction to another batch keeps any other expiry" {
+  tab = open_tab("/")
+  tab.type("Expiry", "02/2027")
+  add_packs(tab, "MET-6348", 5)
+  tab.click("Correct MET-6348")
+  pick_batch(tab, "MET-6602")
+  expect tab.value("Expiry") == "02/2027"
+}
+
+test "typing another batch empties an expiry that the page filled in, and the form asks for one" {
+  tab = open_tab("/")
+  steps.enter_packs(tab, "MET-6602", 7)
+  expect tab.value("Expiry") == "07/2028"
+  if each(false, true) { tab.reload() }
+  tab.type("Batch number", "MET-6348")
+  tab.press("escape")
+  expect tab.value("Expiry") == ""
+  tab.click("Add to crate")
+  expect tab.texts(css(".field-error")) == ["Enter the expiry's month and year, such as 03/2028."]
+  tab.type("Expiry", "01/2027")
+  tab.click("Add to crate")
+  expect tab.texts(css(".portion :is(.bin-tag, .credit)")) == ["Disposal", "$12.95"]
+}
+
+test "a typed expiry stays, even if it's the one that the page had filled in" {
+  tab = open_tab("/")
+  if each(false, true) { pick_batch(tab, "MET-6602") }
+  tab.type("Expiry", "07/2028")
+  tab.type("Batch number", "MET-6348")
+  expect tab.value("Expiry") == "07/2028"
+  pick_batch(tab, "AMX-2417")
+  expect tab.value("Expiry") == "07/2028"
+}
+
+test "retyping a batch keeps its expiry, and typing another in a correction empties it" {
+  tab = open_tab("/")
+  add_packs(tab, "MET-6602", 5)
+  tab.click("Correct MET-6602")
+  tab.type("Batch number", "met 6602")
+  expect tab.value("Expiry") == "07/2028"
+  tab.type("Batch number", each("MET-6348", "MET-6601"))
+  expect tab.value("Expiry") == ""
+}
+
+test "a draft from before the page recorded an expiry's batch still opens, and loses it likewise" {
+  tab = open_tab("/")
+  fields = `"batch":"MET-6602","expiry":"07/2028","loose":"7","suggested_expiry":"07/2028"`
+  tab.store(:session, "drafts", `{"open":{"typed":{` + fields + `}},"waiting":[]}`)
+  tab.reload()
+  expect tab.value("Expiry") == "07/2028" and tab.value("Loose packs") == "7"
+  tab.type("Batch number", "MET-6348")
+  expect tab.value("Expiry") == ""
+}
+
+// Corrections
+
+test "correcting a line to opened moves it to disposal and takes away its credit" {
+  tab = open_sample()
+  tab.click("Correct AMX-2417")
+  expect tab.value("Full cases") == "2" and tab.value("Loose packs") == "6"
+  tab.click("Opened")
+  tab.click("Save changes")
+  expect tab.count(css(".line")) == 8
+  expect tab.texts(css(".pile small")) == ["3 packs", "5 packs", "10 packs", "44 packs", "8 packs"]
+  expect tab.texts(css(".total")) == ["$403.73"]
+}
+
+test "correcting a count doesn't put opened or badly stored packs back on sale" {
+  tab = open_sample()
+  for batch in ["SER-5120", "LAT-0712"] {
+    tab.click("Correct {batch}")
+    tab.type("Loose packs", "1")
+    tab.click("Save changes")
+  }
+
+  expect tab.texts(css(".facts"))[1..3] == [
+    "1 pack · Exp. 02/2028 · Intact · Got too warm or cold",
+    "1 pack · Exp. 05/2029 · Opened · Room, 15–25 °C",
+  ]
+  expect tab.texts(css(".pile small")) == ["33 packs", "5 packs", "10 packs", "9 packs", "8 packs"]
+}
+
+test "a correction ends if another tab removes its line" {
+  tab = open_sample()
+  tab.click("Correct AMX-2417")
+  open_tab("/").click("Remove AMX-2417")
+  expect tab.is_visible("Add packs") and tab.value("Batch number") == ""
+}
+
+test "a correction doesn't undo one that another tab has made since it began" {
+  tab = open_sample()
+  tab.click("Correct AMX-2417")
+  tab.type("Loose packs", "5")
+  other = open_tab("/", browser: "another")
+  other.click("Try a sample crate")
+  other.click("Correct AMX-2417")
+  other.click("Opened")
+  other.click("Save changes")
+  steps.pass_on_save(other, tab, is_heard: each(true, false))
+  if tab.is_visible("Save changes") { tab.click("Save changes") }
+
+  expect tab.texts(css(".facts")).last()
+    == "2 cases of 12 + 6 = 30 packs · Exp. 11/2028 · Opened · Room, 15–25 °C"
+  expect tab.is_visible(
+    "AMX-2417 has changed or left the crate, so this correction wasn't saved: "
+      + "AMX-2417 · 11/2028 · cases: 2 · loose: 5 · Intact · Room, 15–25 °C"
+  )
+}
+
+test "a correction isn't dropped in silence when another tab finishes the return" {
+  tab = open_sample()
+  tab.click("Correct AMX-2417")
+  tab.click("Opened")
+  steps.finish(open_tab("/"))
+  wait(1m)
+  expect tab.is_visible(
+    "AMX-2417 has changed or left the crate, so this correction wasn't saved: "
+      + "AMX-2417 · 11/2028 · cases: 2 · loose: 6 · Opened · Room, 15–25 °C"
+  )
+}
+
+test "every correction that was waiting is quoted when its line goes" {
+  tab = open_sample()
+  for batch in ["AMX-2417", "APX-1188"] {
+    tab.click("Correct {batch}")
+    tab.click("Opened")
+  }
+
+  steps.finish(open_tab("/"))
+  expect tab.count(css("[data-kind=warning]")) == 2 and tab.is_visible("Add packs")
+}
+
+// Entries that are interrupted
+
+test "a half-filled form survives a look at the deliveries" {
+  tab = open_tab("/")
+  tab.type("Loose packs", "7")
+  tab.click("Opened")
+  tab.click("Deliveries")
+  tab.click("Crate")
+  expect tab.value("Loose packs") == "7" and tab.is_checked("Opened")
+}
+
+test "a correction and the entry behind it survive a reload, in their own tab alone" {
+  tab = open_sample()
+  tab.type("Loose packs", "77")
+  tab.click("Correct AMX-2417")
+  tab.click("Opened")
+  tab.reload()
+  expect tab.value("Batch number") == "AMX-2417" and tab.is_checked("Opened")
+  expect open_tab("/").value("Batch number") == ""
+  tab.click("Save changes")
+  expect tab.count(css(".line")) == 8 and tab.texts(css(".total")) == ["$403.73"]
+  tab.reload()
+  expect tab.is_visible("Add packs") and tab.value("Loose packs") == "77"
+}
+
+test "a canceled correction changes nothing, and brings back what was being typed" {
+  tab = open_sample()
+  tab.type("Loose packs", "77")
+  tab.click("Correct AMX-2417")
+  tab.click("Correct APX-1188")
+  tab.type("Loose packs", "1")
+  tab.click("Cancel")
+  expect tab.value("Loose packs") == "77" and tab.texts(css(".total")) == ["$524.09"]
+}
+
+test "a correction that's interrupted comes back, and is pointed out until it's saved" {
+  tab = open_sample()
+  tab.click("Correct AMX-2417")
+  tab.click("Opened")
+  match each("another line", "and back again", "a recall") {
+    "another line" => {
+      tab.click("Correct APX-1188")
+      tab.click("Save changes")
+    }
+    "and back again" => {
+      tab.click("Correct APX-1188")
+      tab.click("Correct AMX-2417")
+    }
+    else => {
+      tab.click("Terms")
+      tab.click("Return SAL-8023")
+      tab.click("Clear")
+    }
+  }
+
+  tab.click("Review 4 boxes")
+  expect tab.count(css("form .alert")) == 1
+  tab.click("Back to the crate")
+  expect tab.value("Batch number") == "AMX-2417" and tab.is_checked("Opened")
+  tab.click("Save changes")
+  expect tab.texts(css(".total")) == ["$403.73"] and tab.value("Batch number") == ""
+}
+
+test "an interrupted correction comes back, whichever one field it changed" {
+  tab = open_sample()
+  tab.click("Correct INS-3306")
+
+  // A choice has nothing to type.
+  (field, text) = each(
+    ("Batch number", "INS-3291"),
+    ("Expiry", "01/2027"),
+    ("Full cases", "2"),
+    ("Loose packs", "3"),
+    ("Damaged", ""),
+    ("Got too warm or cold", ""),
+  )
+  if text == "" { tab.click(field) } else { tab.type(field, text) }
+  tab.click("Correct AMX-2417")
+  tab.click("Cancel")
+  expect tab.texts(css(".correcting .batch")) == ["INS-3306"]
+  expect if text == "" { tab.is_checked(field) } else { tab.value(field) == text }
+}
+
+// Double clicks and taps
 
 fn open_at_width(width: Int) -> BrowserTab {
   tab = open_tab("/")
