@@ -396,3 +396,33 @@ test "the warning has its own Start over, since on a phone a notice can cover th
   tab.click("Erase them")
   expect tab.count(css(".unreadable")) == 0
 }
+
+test "an overtaken tab holds back its printouts, and damage then changes its warnings" {
+  set_time_limit(120s)
+  tab = open_tab("/")
+  tab.set_storage_full(true)
+  add_packs(tab, "ATV-9054", 3)
+  steps.finish(tab)
+  tab.set_storage_full(false)
+  other = open_tab("/")
+  add_packs(other, "APX-1188", 3)
+  steps.finish(other)
+
+  // Only a try or a change finds that out, and being asked about Start over is neither.
+  tab.click("Start over with fresh deliveries")
+  tab.click("Cancel")
+  expect tab.texts(css(".unsaved")) == [wont_save]
+  tab.click("Try saving again")
+  expect tab.texts(css(".unsaved")) == [overtaken]
+  expect tab.is_visible("Return R-1043") and tab.count(css(".label")) == 0
+  expect not tab.is_visible("Print labels and credit")
+  tab.click("Print a query")
+  expect tab.is_visible("Don't send this until the page can save.")
+  expect not tab.is_visible("Print query")
+
+  tab.store(:local, "desk", "damaged")
+  expect tab.has_text(css(".unreadable"), "What was saved here couldn't be read")
+  expect tab.texts(css(".unsaved")) == [wont_save]
+  steps.start_over(tab)
+  expect tab.count(css(".alert")) == 0
+}

@@ -93,6 +93,63 @@ test "nothing on a joined label is cut off, on a phone or on paper" {
   expect not tab.overflows_horizontally(css(".box:nth-child(3) .label"))
 }
 
+// What's on each label and further card, in order.
+fn listed(tab: BrowserTab) -> List<Text> {
+  tab.texts(css(".label :is(.continued, h4, .batch, .runs-on)"))
+}
+
+test "a joined label prints four lines, or else two of each kind and a card for the rest" {
+  set_time_limit(120s)
+  (recalled, credit) = each((3, "$16.80"), (4, "$22.40"))
+  tab = open_tab("/")
+  for _ in 0..recalled { add_packs(tab, "LOS-4415", 1) }
+
+  add_packs(tab, "ATV-9054", 1, seal: "Opened")
+  steps.review(tab)
+  tab.click("Use fewer boxes")
+  whole = ["Recall"] + List<Text>.filled(recalled, "LOS-4415") + ["Disposal", "ATV-9054"]
+  for heading in ["Box 1 of 1, continued", "R-1043 · Box 1 of 1, continued"] {
+    if heading.starts_with("R-1043") { steps.finish_from_review(tab) }
+    expect tab.texts(css(".due dd")) == [credit] and listed(tab) == whole
+    tab.set_printing(true)
+    if recalled == 3 {
+      expect listed(tab) == whole
+    } else {
+      expect listed(tab) == [
+        "Recall",
+        "LOS-4415",
+        "LOS-4415",
+        "And 2 more lines, listed after this label.",
+        "Disposal",
+        "ATV-9054",
+        heading,
+        "Recall",
+        "LOS-4415",
+        "LOS-4415",
+      ]
+    }
+
+    tab.set_printing(false)
+  }
+}
+
+test "a label of one kind prints six lines, and each further card eight" {
+  set_time_limit(120s)
+  (lines, on_each_card, runs_on): (Int, List<Int>, List<Text>) = each(
+    (6, [6], []),
+    (7, [6, 1], ["And 1 more line, listed after this label."]),
+    (15, [6, 8, 1], ["And 9 more lines, listed after this label."]),
+  )
+  tab = open_tab("/")
+  for _ in 0..lines { add_packs(tab, "ATV-9054", 1, seal: "Opened") }
+
+  finish(tab)
+  tab.set_printing(true)
+  expect tab.texts(css(".label")).map(it => it.split_text("ATV-9054").list().size - 1)
+    == on_each_card
+  expect tab.texts(css(".runs-on")) == runs_on
+}
+
 // Every line is one pack, in the condition that takes the most room to write.
 fn show_lines(tab: BrowserTab, recalled: Int, spoiled: Int) {
   crate = List.filled(recalled, desks.one_pack_of("LOS-4415"))

@@ -30,6 +30,21 @@ test "an unfinished form adds nothing, and says what's missing" {
   expect tab.count(css(".field-error")) == 0 and tab.value("Loose packs") == ""
 }
 
+test "a count may have a plus sign or leading zeros, but no decimal point" {
+  tab = open_tab("/")
+  steps.enter_packs(tab, "ATV-9054", 1)
+  count = each("+3", "003", "3.0")
+  tab.type("Loose packs", count)
+  tab.click("Add to crate")
+  if count == "3.0" {
+    expect tab.texts(css(".field-error"))
+      == ["Enter at least one pack, in whole numbers: up to 99 cases and 999 loose packs."]
+    expect tab.is_visible("The crate is empty")
+  } else {
+    expect tab.texts(css(".why b")) == ["3 packs."] and tab.texts(css(".total")) == ["$7.38"]
+  }
+}
+
 // The expiry that the page fills in
 
 test "a typed expiry that's left over from another batch is questioned" {
@@ -58,6 +73,22 @@ test "picking another batch replaces an expiry that the page filled in" {
   expect tab.value("Expiry") == "01/2027"
   pick_batch(tab, "MET-6602")
   expect tab.value("Expiry") == "07/2028"
+}
+
+test "a filled-in expiry outlasts a half-typed batch, and comes back only with a pick" {
+  tab = open_tab("/")
+  pick_batch(tab, "MET-6602")
+  expect tab.value("Expiry") == "07/2028"
+  for (text, left) in [("MET-66", "07/2028"), ("MET-6348", ""), ("MET-6602", "")] {
+    tab.type("Batch number", text)
+    expect tab.value("Expiry") == left
+  }
+
+  pick_batch(tab, "MET-6602")
+  expect tab.value("Expiry") == "07/2028"
+  tab.type("Expiry", "")
+  pick_batch(tab, "MET-6348")
+  expect tab.value("Expiry") == "01/2027"
 }
 
 test "a correction to another batch replaces the expiry that the line was delivered with" {

@@ -80,6 +80,38 @@ test "a note that's refused says why, saves nothing and stays in the form" {
   }
 }
 
+test "a count may have leading zeros, but no plus sign or decimal point" {
+  tab = open_tab("/returns/1042")
+  begin_note(tab, "CN-1")
+  expect tab.texts(css(".answer .batch"))[0] == "APX-1188"
+  for count in ["+3", "3.0"] {
+    tab.type(field(1, "refused"), count)
+    tab.click("Record note")
+    expect advice(tab) == ["Enter a whole number of packs, 0 or more."]
+  }
+
+  tab.type(field(1, "refused"), "003")
+  tab.click("Record note")
+  expect steps.totals(tab) == "$475.72 $0.00 $332.08 $143.64 $0.00 $0.00 $0.00"
+}
+
+test "packs with no delivery can be credited, and their money shows as Over" {
+  tab = open_tab("/")
+  add_packs(tab, "LOS-4415", 50)
+  steps.finish(tab)
+  expect tab.texts(css(".due dd")) == ["$143.36"]
+  begin_note(tab, "CN-1")
+  tab.click("Credit the rest in full")
+  expect tab.texts(css(".answer .about small"))[2].starts_with("22 packs with no delivery")
+  expect tab.value(field(3, "credited")) == ""
+  tab.type(field(3, "credited"), "22")
+  expect tab.value(field(3, "amount")) == "0.00"
+  tab.type(field(3, "amount"), "110.88")
+  tab.click("Record note")
+  expect steps.totals(tab) == "$143.36 $254.24 $0.00 $0.00 $0.00 $0.00 $110.88"
+  expect tab.texts(css(".return-status")) == ["Settled"]
+}
+
 test "a typed amount stays, whatever is then credited" {
   tab = open_tab("/returns/1042")
   begin_note(tab, "CN-8")

@@ -23,6 +23,21 @@ test "cases are turned into packs, and split over two deliveries at their own pr
   expect tab.texts(css(".portion .credit")) == ["$100.80", "$26.08", "$0.00"]
 }
 
+test "a fridge product is restocked inside its window, and stays once that has closed" {
+  tab = open_tab("/")
+  for batch in ["INS-3306", "INS-3291"] { add_packs(tab, batch, 2, history: "Fridge, 2–8 °C") }
+
+  // The newest line comes first.
+  expect tab.texts(css(".portion :is(.bin-tag, .why > span, .credit)")) == [
+    "Stays with you",
+    "2 packs. The 5-day return window has closed.",
+    "$0.00",
+    "Cold restock",
+    "2 packs. Kept cold, and inside the 5-day window.",
+    "$77.80",
+  ]
+}
+
 test "the crate is kept through a reload, and shared with another tab" {
   tab = open_sample()
   add_packs(open_tab("/"), "OME-7731", 1)

@@ -1,4 +1,4 @@
-import test_tabs { css, open_tab }
+import test_tabs { BrowserTab, css, open_tab }
 import ./steps { open_sample }
 
 with test_tabs
@@ -27,6 +27,29 @@ test "a recalled batch can be returned from its notice, without losing a half-fi
   expect tab.texts(css(".portion .bin-tag")) == ["Recall"]
     and tab.texts(css(".total")) == ["$23.40"]
   expect tab.value("Full cases") == "9"
+}
+
+fn press_on_terms(tab: BrowserTab, button: Str) {
+  tab.click("Terms")
+  tab.click(button)
+}
+
+fn in_the_form(tab: BrowserTab) -> List<Text> {
+  ["Batch number", "Expiry", "Loose packs"].map(label => tab.value(label))
+}
+
+test "a notice takes up the entry that's open for its batch, and sets aside one for another" {
+  tab = open_tab("/")
+  press_on_terms(tab, "Return SAL-8023")
+  tab.type("Loose packs", "3")
+  press_on_terms(tab, "Return SAL-8023")
+  expect in_the_form(tab) == ["SAL-8023", "12/2027", "3"]
+  press_on_terms(tab, "Return LOS-4415")
+  expect in_the_form(tab) == ["LOS-4415", "08/2028", ""]
+  tab.click("Clear")
+  expect in_the_form(tab) == ["SAL-8023", "12/2027", "3"]
+  tab.type("Batch number", "SAL-8140")
+  expect in_the_form(tab) == ["SAL-8140", "", "3"]
 }
 
 test "the terms that are shown are the published ones" {
