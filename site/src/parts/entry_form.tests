@@ -146,6 +146,31 @@ test "retyping a batch keeps its expiry, and typing another in a correction empt
   expect tab.value("Expiry") == ""
 }
 
+test "a draft that kept a copy of its filled-in expiry still opens, and knows who gave that" {
+  filled_in = `"suggested_expiry":"07/2028","suggested_for":{"product":"metformin","serial":6602}`
+
+  // Its expiry as it opens, after each of two batches is typed, and after the second is picked.
+  (fields, expiries) = each(
+    (`"batch":"MET-6602","expiry":"07/2028",` + filled_in, ["07/2028", "07/2028", "", "01/2027"]),
+    (`"batch":"MET-6348","expiry":"",` + filled_in, ["", "", "", "01/2027"]),
+    (`"batch":"MET-6602","expiry":"07/2028","suggested_expiry":""`, ["07/2028"; 4]),
+  )
+  draft = `{"typed":{"cases":"1","loose":"7","seal":"opened","history":"unknown",` + fields + `}}`
+  tab = open_tab("/")
+  tab.store(:session, "drafts", `{"open":{"typed":{}},"waiting":[` + draft + `]}`)
+  tab.reload()
+  tab.click("Clear")
+  expect tab.value("Full cases") == "1" and tab.value("Loose packs") == "7"
+  expect tab.is_checked("Opened") and tab.is_checked("No record")
+  expect tab.value("Expiry") == expiries[0]
+  tab.type("Batch number", "met 6602")
+  expect tab.value("Expiry") == expiries[1]
+  tab.type("Batch number", "MET-6348")
+  expect tab.value("Expiry") == expiries[2]
+  pick_batch(tab, "MET-6348")
+  expect tab.value("Expiry") == expiries[3]
+}
+
 test "a draft from before the page recorded an expiry's batch still opens, and loses it likewise" {
   tab = open_tab("/")
   fields = `"batch":"MET-6602","expiry":"07/2028","loose":"7","suggested_expiry":"07/2028"`

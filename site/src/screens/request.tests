@@ -135,6 +135,19 @@ test "an earlier return keeps the terms of its own day, and can't be reopened" {
   expect not tab.is_visible("Reopen")
 }
 
+test "an old return gives no reason for not reopening, unless it has a note" {
+  tab = open_tab("/")
+  add_packs(tab, "APX-1188", 1)
+  finish(tab)
+
+  // R-1042 has that batch too, but reopening the later return wouldn't help.
+  tab.visit("/returns/1042")
+  expect tab.count(css(".reopen-first")) == 0 and not tab.is_visible("Reopen")
+  steps.record_two_back(tab)
+  expect tab.texts(css(".reopen-first"))
+    == ["This return can't be reopened, since it has a credit note."]
+}
+
 test "a long return prints every line of its credit" {
   set_time_limit(120s)
   tab = open_tab("/")
