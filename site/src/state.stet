@@ -1,9 +1,9 @@
 // What the page knows, and all the ways in which that changes.
 import json
-import locale
 import storage
 import time { Date }
 import widgets/toasts
+import ./calendar
 import ./demo
 import ./note_entry { NoteEntry }
 import ./rules/desk { Desk }
@@ -13,7 +13,6 @@ import ./rules/notes { Note }
 import ./rules/packing
 import ./rules/portions { Portion }
 
-pub var today = current_date()
 var first_desk = first_visit_desk()
 
 live saved = storage.slot("desk", @first_desk, shows_notice: false)
@@ -37,21 +36,14 @@ pub live is_overtaken = @is_unsaved and @was_replaced and not @is_unreadable
 
 pub live ledger = @saved.value.ledger
 pub live crate = @saved.value.crate
-pub live books = @ledger.books(@today)
+pub live books = @ledger.books(calendar.today)
 pub live portions = @books.assess(@crate)
 pub live uses_fewer_boxes = @saved.value.uses_fewer_boxes
 pub live cartons = packing.pack(@portions, @uses_fewer_boxes)
 
-pub fn first_visit_desk() -> Desk { demo.open_desk(current_date()) }
+pub fn first_visit_desk() -> Desk { demo.open_desk(calendar.read_clock()) }
 
 fn as_text(text: Str) -> Text? { text }
-
-fn current_date() -> Date { locale.local_date(Clock.now()) else time.date(Clock.now()) }
-
-fn refresh_date() -> Date {
-  @today = current_date()
-  @today
-}
 
 // Unlike `is_unreadable`, this also finds damage that the tab hasn't heard of.
 pub fn can_be_read() -> Bool {
@@ -91,14 +83,6 @@ pub fn save() {
   @saved.change(_ => {})
 }
 
-// A page that's left open overnight has to see its windows close.
-task follow_the_date {
-  loop {
-    await sleep(1m)
-    _ = refresh_date()
-  }
-}
-
 pub fn add(goods: Goods) -> Bool { change(desk => desk.add(goods)) is not none }
 
 pub fn correct(seen: Line, goods: Goods) -> Bool? { change(desk => desk.correct(seen, goods)) }
@@ -126,17 +110,17 @@ pub fn use_fewer_boxes(is_wanted: Bool) { _ = change(desk => desk.use_fewer_boxe
 pub fn finish(agreed: [Portion], signed_by: Str) -> Int? {
   // This is read first, since `change` may find that another tab has chosen other boxes.
   as_shown = @uses_fewer_boxes
-  date = refresh_date()
+  date = calendar.refresh()
   change(desk => desk.finish(agreed, signed_by, date, shown_in_fewer_boxes: as_shown))
 }
 
 pub fn reopen(number: Int) -> Bool? {
-  date = refresh_date()
+  date = calendar.refresh()
   change(desk => desk.reopen(number, date))
 }
 
 pub fn record_note(seen: Request, entry: NoteEntry) -> Bool {
-  note = entry.read(seen, refresh_date())
+  note = entry.read(seen, calendar.refresh())
   change(desk => desk.record_note(seen, note)) is not none
 }
 
@@ -145,7 +129,7 @@ pub fn remove_note(number: Int, seen: Note) { _ = change(desk => desk.remove_not
 pub fn start_over() {
   // An Undo that's still on offer would bring back a line from the old crate.
   remove.stop()
-  date = refresh_date()
+  date = calendar.refresh()
   if can_be_read() {
     _ = change(desk => demo.renew(edit desk, date))
   } else {

@@ -3,6 +3,7 @@ import icons { Icon }
 import locale
 import ./bins
 import ./carton_picture { CartonPicture }
+import ../calendar
 import ../rules/deadline
 import ../rules/portions { Bin, total_credit, total_packs }
 import ../state
@@ -30,7 +31,7 @@ pub view Bench() {
 
 view DeadlineNotice() {
   due = deadline.next(state.books, state.crate) else return
-  day = if due.last_day == state.today { "today" } else { "by {locale.date(due.last_day)}" }
+  day = if due.last_day == calendar.today { "today" } else { "by {locale.date(due.last_day)}" }
 
   <p class="deadline warning">
     <Icon name={icons.clock}/>"Finish {day}, or the credit drops by {words.money(due.loss)}."

@@ -4,15 +4,15 @@ import ./comparison { ComparedRows, ComparedTotals }
 import ./note_form { NoteForm }
 import ./note_list { NoteList }
 import ./status_badge { StatusBadge }
+import ../calendar
 import ../rules/ledger { Request }
 import ../rules/settlement
-import ../state
 
 pub view CreditNotes(request: Request) {
   <section class="stack credit-notes">
     <div class="row">
       <h2 id="credit-notes" tabindex="-1">"Credit notes"</h2>
-      <StatusBadge status={settlement.status(request, state.today)}/>
+      <StatusBadge status={settlement.status(request, calendar.today)}/>
       <div class="row end">
         <a class="button ghost" href="/returns/{request.number}/query">"Print a query"</a>
         if not note_form.is_open(request) {

@@ -2,6 +2,7 @@
 import icons { Icon }
 import ./bins { BinTag }
 import ./entry_form
+import ../calendar
 import ../explain
 import ../rules/expiry
 import ../rules/goods { Line }
@@ -48,7 +49,7 @@ view PortionRow(portion: Portion) {
     <div class="where"><BinTag bin={portion.bin()}/></div>
     <div class="two-lines why">
       <span><b>"{words.packs(portion.packs)}."</b> " {explain.reason(portion, state.books)}"</span>
-      if explain.working(portion, state.today) is some(working) { <small>{working}</small> }
+      if explain.working(portion, calendar.today) is some(working) { <small>{working}</small> }
     </div>
     <b class="number credit" class.muted={portion.credit() == 0}>{words.money(portion.credit())}</b>
   </div>

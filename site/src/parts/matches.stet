@@ -1,6 +1,7 @@
 // What's known about a batch as soon as its number is typed: any recall, and its deliveries.
 import icons { Icon }
 import ./balance { Balance }
+import ../calendar
 import ../rules/batches { Batch }
 import ../rules/expiry
 import ../rules/goods { Delivery }
@@ -36,7 +37,7 @@ pub view Matches(batch: Batch) {
 view Match(delivery: Delivery) {
   <div class="match">
     <span>
-      "{words.invoice(delivery)}, {words.age(delivery.date, state.today)} at {words.money(delivery.paid)}"
+      "{words.invoice(delivery)}, {words.age(delivery.date, calendar.today)} at {words.money(delivery.paid)}"
     </span>
     <b>"{state.books.packs_left(delivery, state.portions)} of {delivery.packs()} left"</b>
     <Balance

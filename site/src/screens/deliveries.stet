@@ -3,6 +3,7 @@ import fields
 import locale
 import time { Date }
 import extra/data_table { DataTable }
+import ../calendar
 import ../layout { Layout }
 import ../parts/balance { Balance, BalanceKey }
 import ../rules/expiry
@@ -98,11 +99,11 @@ fn row_for(delivery: Delivery) -> Row {
   Row {
     invoice: words.invoice(delivery),
     date: delivery.date,
-    invoice_and_age: "{words.invoice(delivery)} · {words.age(delivery.date, state.today)}",
+    invoice_and_age: "{words.invoice(delivery)} · {words.age(delivery.date, calendar.today)}",
     product: delivery.batch.product.title,
     batch: delivery.batch.label(),
     recalled: if is_recalled { "Recalled" } else { none },
-    expired: if delivery.expiry.last_day() < state.today { "Expired" } else { none },
+    expired: if delivery.expiry.last_day() < calendar.today { "Expired" } else { none },
     expiry: "Exp. {expiry.label(delivery.expiry)}",
     paid: delivery.paid,
     price: words.money(delivery.paid),

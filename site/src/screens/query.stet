@@ -2,6 +2,7 @@
 import icons { Icon }
 import locale
 import ./request { NoSuchReturn }
+import ../calendar
 import ../demo
 import ../layout { Layout }
 import ../parts/comparison { ComparedRows, ComparedTotals }
@@ -25,9 +26,9 @@ view Query(request: Request) {
     <hgroup>
       <h1>"Query on return {request.label()}"</h1>
       <p class="parties">
-        "From {demo.pharmacy} to {demo.wholesaler}, {locale.date(state.today)}. "
+        "From {demo.pharmacy} to {demo.wholesaler}, {locale.date(calendar.today)}. "
         "The return was finished on {locale.date(request.date)}. "
-        <StatusBadge status={settlement.status(request, state.today)}/>
+        <StatusBadge status={settlement.status(request, calendar.today)}/>
       </p>
     </hgroup>
     <div class="row buttons">

@@ -4,6 +4,7 @@ import locale
 import router
 import widgets/dialog
 import widgets/toasts
+import ../calendar
 import ../explain
 import ../layout { Layout }
 import ../parts/boxes { Boxes }
@@ -45,7 +46,7 @@ view Finished(request: Request) {
       </p>
     </hgroup>
     <div class="row">
-      if desk.is_still_here(request, state.today) and in_the_way is none {
+      if desk.is_still_here(request, calendar.today) and in_the_way is none {
         <button class="ghost" on.click={ask_to_reopen(request.number)}>
           <Icon name={icons.undo_2}/>"Reopen"
         </button>
@@ -89,7 +90,7 @@ fn why_not_reopened(number: Int) -> Text? {
     return "This return can't be reopened, since it has a credit note."
   }
 
-  if not desk.is_still_here(request, state.today) { return none }
+  if not desk.is_still_here(request, calendar.today) { return none }
   later = try state.ledger.to_reopen_before(request)
   "This return can't be reopened until {later.label()} is, since they have a batch in common."
 }

@@ -3,6 +3,7 @@ import fields
 import locale
 import time { Date }
 import extra/data_table
+import ../calendar
 import ../layout { Layout }
 import ../parts/status_badge { StatusBadge }
 import ../rules/ledger { Request }
@@ -80,6 +81,6 @@ fn row_for(request: Request) -> Row {
     credited: tally.credited,
     awaited: tally.awaited,
     short: tally.short,
-    status: settlement.status(request, state.today),
+    status: settlement.status(request, calendar.today),
   }
 }
