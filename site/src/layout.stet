@@ -3,6 +3,7 @@ import router
 import widgets/dialog
 import widgets/toasts
 import ./demo
+import ./saving
 import ./state
 
 pub view Layout(children: view()) {
@@ -38,22 +39,22 @@ pub view Layout(children: view()) {
 }
 
 view StorageProblems() {
-  if state.is_unreadable {
+  if saving.standing.is_unreadable {
     <p class="alert danger unreadable" role="alert">
       "What was saved here couldn't be read, so your crate and your own returns are missing. "
       "Nothing can be changed, and Start over is the way on. "
       <button class="link" on.click={ask_to_start_over()}>"Start over"</button>
     </p>
   }
-  if state.is_overtaken {
+  if saving.standing == :overtaken {
     <p class="alert danger unsaved" role="alert">
       "Another tab has saved, so this one can't. "
       "A reload is the way on, and it loses what's unsaved here."
     </p>
-  } else if state.is_unsaved {
+  } else if saving.standing.is_unsaved {
     <p class="alert danger unsaved" role="alert">
       "This browser won't save, so anything new here will be lost when you leave. "
-      <button class="link" on.click={state.save()}>"Try saving again"</button>
+      <button class="link" on.click={saving.save()}>"Try saving again"</button>
     </p>
   }
 }
@@ -68,11 +69,13 @@ view Footer() {
 action ask_to_start_over() {
   skip if running
 
-  warns = not state.can_be_read()
+  saving.read_again()
+  warns = saving.standing.is_unreadable
   if not await confirm_start_over(warns) { return }
 
   // The data may have been damaged while the page was asking.
-  if not warns and not state.can_be_read() and not await confirm_start_over(true) { return }
+  saving.read_again()
+  if not warns and saving.standing.is_unreadable and not await confirm_start_over(true) { return }
   state.start_over()
   router.push("/")
 }

@@ -10,6 +10,7 @@ import ../parts/note_list { NoteList }
 import ../parts/status_badge { StatusBadge }
 import ../rules/ledger { Request }
 import ../rules/settlement
+import ../saving
 import ../state
 
 view QueryScreen(number: Int) at "/returns/{number}/query" in Layout {
@@ -35,14 +36,14 @@ view Query(request: Request) {
       <a class="button ghost" href="/returns/{request.number}">
         <Icon name={icons.arrow_left}/>"Back to the return"
       </a>
-      if not state.is_unsaved {
+      if not saving.standing.is_unsaved {
         <button class="primary" on.click={Window.print()}>
           <Icon name={icons.printer}/>"Print query"
         </button>
       }
     </div>
   </header>
-  if state.is_unsaved {
+  if saving.standing.is_unsaved {
     <p class="alert warning">"Don't send this until the page can save."</p>
   }
   <ComparedTotals request={request}/>

@@ -13,6 +13,7 @@ import ../parts/statement { Statement, Totals }
 import ../rules/desk
 import ../rules/ledger { Request }
 import ../rules/portions { total_credit }
+import ../saving
 import ../state
 import ../words
 
@@ -51,7 +52,7 @@ view Finished(request: Request) {
           <Icon name={icons.undo_2}/>"Reopen"
         </button>
       }
-      if not state.is_unsaved {
+      if not saving.standing.is_unsaved {
         <button class="primary" on.click={Window.print()}>
           <Icon name={icons.printer}/>"Print labels and credit"
         </button>
@@ -62,7 +63,7 @@ view Finished(request: Request) {
   <CreditNotes request={request}/>
 
   // A return that isn't saved would stop counting against its deliveries, so it mustn't be sent.
-  if state.is_unsaved {
+  if saving.standing.is_unsaved {
     <p class="alert warning">
       "There are no labels until the page can save. If it still can't, reload to see what was saved."
     </p>
