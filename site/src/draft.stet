@@ -6,17 +6,25 @@ import ./rules/goods { Delivery, History, Line, Seal }
 // New packs, or a correction to `correcting`, which is the line as it was when that began.
 pub data Draft { typed: Entry = Entry(), correcting: Line? = none }
 
-// A line doesn't record who gave its expiry, so one that its batch was delivered with is taken for
-// the page's.
+// A line doesn't record who gave its expiry, so one that its batch was delivered with is filled in
+// afresh, as if the batch had been picked.
 pub fn Draft.of(line: Line, deliveries: [Delivery]) -> Draft {
   claim result.correcting == line
-  claim result.typed.has_typed_expiry() == every it in deliveries {
+  claim result.typed.expiry.is_typed() == every it in deliveries {
     it.batch != line.goods.batch or it.expiry != line.goods.expiry
   }
 
+  claim result.typed.expiry.is_typed() or result.typed.suggested_for == line.goods.batch
+  claim result.typed.seal == line.goods.seal and result.typed.history == line.goods.history
+
   goods = line.goods
-  is_as_delivered = deliveries.any(it => it.batch == goods.batch and it.expiry == goods.expiry)
-  Draft { typed: Entry.from_goods(goods, is_expiry_suggested: is_as_delivered), correcting: line }
+  var typed = Entry.from_goods(goods)
+  if deliveries.any(it => it.batch == goods.batch and it.expiry == goods.expiry) {
+    typed.enter_expiry("")
+    typed.pick(goods.batch, goods.expiry)
+  }
+
+  Draft { typed, correcting: line }
 }
 
 fn Draft.start(self) -> Entry {
@@ -27,11 +35,11 @@ pub fn Draft.has_changes(self) -> Bool {
   // A change to any field that a person fills in counts, and nothing else does.
   claim result == (filled_in(@typed) != filled_in(@start()))
 
-  @typed.as_typed() != @start()
+  not @typed.reads_the_same(@start())
 }
 
 spec fn filled_in(entry: Entry) -> (Text, Text, Text, Text, Seal?, History?) {
-  (entry.batch, entry.expiry, entry.cases, entry.loose, entry.seal, entry.history)
+  (entry.batch, entry.expiry.text, entry.cases, entry.loose, entry.seal, entry.history)
 }
 
 pub data Drafts { open: Draft = Draft {}, waiting: List<Draft> = [] }

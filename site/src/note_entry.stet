@@ -1,6 +1,7 @@
 // What has been typed for a credit note so far, and how it's read.
 import time { Date }
 import unicode
+import ./fillable { Fillable }
 import ./rules/ledger { Request }
 import ./rules/notes { Amount, Answer, Note, Refusal }
 import ./rules/portions { Portion }
@@ -17,11 +18,9 @@ pub table Field | label: Str {
 pub data RowEntry {
   key row: Size,
   credited: Text = "",
-  amount: Text = "",
+  amount: Fillable = Fillable(),
   refused: Text = "",
   back: Text = "",
-  // Whether the page filled in the amount, and nobody has typed in it since.
-  is_suggested: Bool = false,
 }
 
 pub data NoteEntry { number: Text = "", remark: Text = "", rows: List<RowEntry> }
@@ -35,34 +34,29 @@ pub fn NoteEntry.new(request: Request) -> NoteEntry {
 pub fn RowEntry.text(self, field: Field) -> Str {
   match field {
     :credited => @credited
-    :amount => @amount
+    :amount => @amount.text
     :refused => @refused
     :back => @back
   }
 }
 
-pub spec fn RowEntry.has_typed_amount(self) -> Bool { not @is_suggested and not @amount.is_blank() }
-
 pub fn RowEntry.enter(edit self, field: Field, text: Str, portion: Portion) {
   claim @text(field) == text and @row == old @row
-  claim if field == :amount { not @is_suggested }
+  claim if field == :amount { not @amount.is_suggested }
 
   // Only a person replaces an amount that was typed.
-  claim if field != :amount and (old self).has_typed_amount() {
-    @amount == old @amount and @has_typed_amount()
+  claim if field != :amount and (old @amount).is_typed() {
+    @amount.text == old @amount.text and @amount.is_typed()
   }
 
   match field {
     :credited => @credited = text
-    :amount => (@amount, @is_suggested) = (text, false)
+    :amount => @amount = Fillable.typed(text)
     :refused => @refused = text
     :back => @back = text
   }
 
-  if field == :credited and (@is_suggested or @amount.is_blank()) {
-    @amount = suggestion(text, portion) else ""
-    @is_suggested = not @amount.is_empty()
-  }
+  if field == :credited { @amount.suggest(suggestion(text, portion) else "") }
 }
 
 fn suggestion(credited: Str, portion: Portion) -> Text? {
@@ -81,14 +75,14 @@ spec fn rest(typed: RowEntry, request: Request) -> Int? {
 pub fn NoteEntry.credit_the_rest(edit self, request: Request) {
   claim @rows.size == old @rows.size
   claim every at, was in old @rows {
-    if was.has_typed_amount() { @rows[at].amount == was.amount }
+    if was.amount.is_typed() { @rows[at].amount.text == was.amount.text }
   }
 
   // A row credits just its rest, whatever it had before. With none, the page suggests no money.
   claim every at, was in old @rows {
     match rest(was, request) {
       none => @rows[at] == was
-      some(0) => @rows[at].credited == "" and (was.has_typed_amount() or @rows[at].amount == "")
+      some(0) => @rows[at].credited == "" and (was.amount.is_typed() or @rows[at].amount.text == "")
       some(packs) => @rows[at].credited == "{packs}"
     }
   }
@@ -125,8 +119,8 @@ fn RowEntry.read(self, portion: Portion) -> Answer {
   back = @count(:back, portion)
 
   // Neither $0.00 nor the expected credit would be a safe guess at what the paper says.
-  if credited > 0 and @amount.is_blank() { fail Mistake.no_amount(@row) }
-  amount = parse_amount(@amount) else fail Mistake.unreadable(@row, :amount)
+  if credited > 0 and @amount.text.is_blank() { fail Mistake.no_amount(@row) }
+  amount = parse_amount(@amount.text) else fail Mistake.unreadable(@row, :amount)
   Answer { row: @row, credited, refused, back, amount }
 }
 

@@ -53,14 +53,15 @@ test "any amount that's written out reads back" (amount: Amount) {
 }
 
 test "the suggestion follows the credited packs, until an amount is typed" {
-  expect after_typing([(:credited, "3")]).rows[0].amount == "12.00"
-  expect after_typing([(:credited, "3"), (:credited, "10")]).rows[0].amount == "40.00"
-  expect after_typing([(:credited, "3"), (:credited, each("", "0", "x", "11"))]).rows[0].amount
+  expect after_typing([(:credited, "3")]).rows[0].amount.text == "12.00"
+  expect after_typing([(:credited, "3"), (:credited, "10")]).rows[0].amount.text == "40.00"
+  expect after_typing([(:credited, "3"), (:credited, each("", "0", "x", "11"))]).rows[0].amount.text
     == ""
-  expect after_typing([(:amount, "0.00"), (:credited, "3")]).rows[0].amount == "0.00"
-  expect after_typing([(:credited, "3"), (:amount, "12.00"), (:credited, "4")]).rows[0].amount
+  expect after_typing([(:amount, "0.00"), (:credited, "3")]).rows[0].amount.text == "0.00"
+  expect after_typing([(:credited, "3"), (:amount, "12.00"), (:credited, "4")]).rows[0].amount.text
     == "12.00"
-  expect after_typing([(:amount, "1"), (:amount, ""), (:credited, "4")]).rows[0].amount == "16.00"
+  expect after_typing([(:amount, "1"), (:amount, ""), (:credited, "4")]).rows[0].amount.text
+    == "16.00"
 }
 
 test "one press credits the packs that should earn, and that nothing has answered for" {
@@ -88,7 +89,7 @@ test "a row with nothing left loses its credited packs, and its amount unless th
   (typed, amount): (List<(Field, Str)>, Str) = each(([], ""), ([(:amount, "39")], "39"))
   var entry = after_typing(typed + [(:credited, "10"), (:refused, "4"), (:back, each("6", "7"))])
   entry.credit_the_rest(a_return())
-  expect entry.rows[0].credited == "" and entry.rows[0].amount == amount
+  expect entry.rows[0].credited == "" and entry.rows[0].amount.text == amount
 }
 
 test "a mistake names its row" {

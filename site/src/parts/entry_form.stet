@@ -105,7 +105,7 @@ view Amounts() {
       id="expiry"
       label="Expiry"
       placeholder="MM/YYYY"
-      value={@typed.expiry}
+      value={@typed.expiry.text}
       on.input={@drafts.open.typed.enter_expiry(value)}
     />
     <TextField
@@ -136,7 +136,7 @@ view Amounts() {
 
 // A wrong expiry would cost the credit, and could send good packs to be destroyed.
 view ExpiryMismatch() {
-  entered = expiry.parse(@typed.expiry) else return
+  entered = expiry.parse(@typed.expiry.text) else return
   deliveries = state.books.deliveries_of(@batch else return)
 
   if deliveries.first() is some(newest) and deliveries.all(it => it.expiry != entered) {
