@@ -96,12 +96,14 @@ pub fn Entry.reads_the_same(self, other: Entry) -> Bool {
 }
 
 pub fn Entry.quantity(self) -> Quantity? {
-  cases = try Cases.of(try parse_count(@cases))
-  loose = try LoosePacks.of(try parse_count(@loose))
+  cases = try Cases.of(try parse_signed_count(@cases))
+  loose = try LoosePacks.of(try parse_signed_count(@loose))
   if cases + loose > 0 { Quantity { cases, loose } } else { none }
 }
 
-fn parse_count(typed: Str) -> Int? {
+// This takes "+3", which a note's `parse_unsigned_count` refuses. The caller refuses what's
+// negative.
+fn parse_signed_count(typed: Str) -> Int? {
   if typed.is_blank() { 0 } else { typed.trim().to_int() }
 }
 

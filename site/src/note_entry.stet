@@ -60,7 +60,7 @@ pub fn RowEntry.enter(edit self, field: Field, text: Str, portion: Portion) {
 }
 
 fn suggestion(credited: Str, portion: Portion) -> Text? {
-  packs = try parse_count(credited)
+  packs = try parse_unsigned_count(credited)
   if 0 < packs <= portion.packs { words.amount(packs * portion.credit_per_pack()) } else { none }
 }
 
@@ -68,7 +68,10 @@ fn suggestion(credited: Str, portion: Portion) -> Text? {
 spec fn rest(typed: RowEntry, request: Request) -> Int? {
   if request.portions[typed.row].credit_per_pack() <= 0 { return none }
   unanswered = settlement.packs_of(request, typed.row).unanswered
-  max(0, unanswered - (try parse_count(typed.refused)) - (try parse_count(typed.back)))
+  max(
+    0,
+    unanswered - (try parse_unsigned_count(typed.refused)) - (try parse_unsigned_count(typed.back)),
+  )
 }
 
 // Packs that have been typed as refused or back stay so.
@@ -93,7 +96,8 @@ pub fn NoteEntry.credit_the_rest(edit self, request: Request) {
 
   for edit it in @rows {
     portion = request.portions[it.row]
-    (some(refused), some(back)) = (parse_count(it.refused), parse_count(it.back)) else continue
+    (some(refused), some(back)) =
+      (parse_unsigned_count(it.refused), parse_unsigned_count(it.back)) else continue
     unanswered = settlement.packs_of(request, it.row).unanswered
     if portion.credit_per_pack() > 0 {
       packs = if refused < unanswered - back { "{unanswered - refused - back}" } else { "" }
@@ -125,12 +129,13 @@ fn RowEntry.read(self, portion: Portion) -> Answer {
 }
 
 fn RowEntry.count(self, field: Field, portion: Portion) -> Size {
-  packs = parse_count(@text(field)) else fail Mistake.unreadable(@row, field)
+  packs = parse_unsigned_count(@text(field)) else fail Mistake.unreadable(@row, field)
   if packs > portion.packs { fail Refusal.too_many(@row) }
   packs
 }
 
-fn parse_count(typed: Str) -> Int? {
+// This takes only digits, so it refuses "+3", which the crate's `parse_signed_count` takes.
+fn parse_unsigned_count(typed: Str) -> Int? {
   if typed.is_blank() { 0 } else { typed.trim().parse_digits(10) }
 }
 
