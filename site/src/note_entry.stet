@@ -2,9 +2,9 @@
 import time { Date }
 import unicode
 import ./fillable { Fillable }
-import ./rules/ledger { Request }
 import ./rules/notes { Amount, Answer, Note, Refusal }
 import ./rules/portions { Portion }
+import ./rules/requests { Request }
 import ./rules/settlement
 import ./words
 

@@ -4,10 +4,10 @@ import ./calendar
 import ./demo
 import ./note_entry { NoteEntry }
 import ./rules/goods { Goods, Line }
-import ./rules/ledger { Request }
 import ./rules/notes { Note }
 import ./rules/packing
 import ./rules/portions { Portion }
+import ./rules/requests { Request }
 import ./saving { change }
 
 pub live ledger = saving.desk.ledger

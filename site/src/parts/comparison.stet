@@ -2,7 +2,7 @@
 import fields
 import extra/data_table
 import ./every_row { EveryRow }
-import ../rules/ledger { Request }
+import ../rules/requests { Request }
 import ../rules/settlement
 import ../words
 

@@ -5,7 +5,7 @@ import ./note_form { NoteForm }
 import ./note_list { NoteList }
 import ./status_badge { StatusBadge }
 import ../calendar
-import ../rules/ledger { Request }
+import ../rules/requests { Request }
 import ../rules/settlement
 
 pub view CreditNotes(request: Request) {

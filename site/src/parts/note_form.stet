@@ -3,8 +3,8 @@ import icons { Icon }
 import widgets/toasts
 import ./bins { BinTag }
 import ../note_entry { Field, Mistake, NoteEntry, RowEntry }
-import ../rules/ledger { Request }
 import ../rules/notes { Refusal }
+import ../rules/requests { Request }
 import ../rules/settlement
 import ../state
 import ../words

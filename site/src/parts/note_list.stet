@@ -3,8 +3,9 @@ import icons { Icon }
 import locale
 import widgets/dialog
 import widgets/toasts
-import ../rules/ledger { NotRemoved, Request }
+import ../rules/ledger { NotRemoved }
 import ../rules/notes { Answer, Note }
+import ../rules/requests { Request }
 import ../state
 import ../words
 

@@ -3,9 +3,10 @@ import json { Json }
 import time { Date }
 import ./batches { Recall }
 import ./goods { Delivery, Goods, Line }
-import ./ledger { Ledger, Request, with_note, without_note }
+import ./ledger { Ledger, with_note, without_note }
 import ./notes { Note }
 import ./portions { Portion }
+import ./requests { Request }
 
 pub type Refusal = out_of_date | nothing_to_send | unsigned
 

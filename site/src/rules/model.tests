@@ -7,10 +7,11 @@ import ./batches { Batch }
 import ./box_model
 import ./desk { Desk }
 import ./goods { Delivery, Goods, History, Seal }
-import ./ledger { Ledger, Request }
+import ./ledger { Ledger }
 import ./notes { Answer, Note }
 import ./portions { Bin, Portion, total_credit }
 import ./products { Product, Quantity }
+import ./requests { Request }
 import ./samples { delivered, recall_of, today }
 import ./settlement
 

@@ -1,7 +1,8 @@
 import json
 import ./desk { Desk }
-import ./ledger { Ledger, NotRemoved, Request }
+import ./ledger { Ledger, NotRemoved }
 import ./portions { total_credit }
+import ./requests { Request }
 import ./samples { delivered, note_of, sound, today }
 
 // Of its twelve packs, row 0 has the ten that were delivered, and row 1 the two that stayed.

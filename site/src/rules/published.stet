@@ -3,12 +3,12 @@
 import time { Date }
 import ./batches { Recall }
 import ./goods { Delivery, Goods }
-import ./ledger { Request }
 import ./notes { Answer }
 import ./policy { Grade }
 import ./portions { Bin, Portion }
 import ./products { Product, Quantity }
 import ./promises { answered }
+import ./requests { Request }
 import ./settlement { Status }
 
 pub spec fn packs_in(quantity: Quantity, product: Product) -> Int {

@@ -1,10 +1,10 @@
 // Compares a return's credit notes with the credit that was expected.
 import time { Date }
 import ./goods { Cents }
-import ./ledger { Request }
 import ./notes { Answer, Note }
 import ./promises { answered, answers_fit }
 import ./published
+import ./requests { Request }
 
 const overdue_days = 30
 

@@ -8,7 +8,7 @@ import ../layout { Layout }
 import ../parts/comparison { ComparedRows, ComparedTotals }
 import ../parts/note_list { NoteList }
 import ../parts/status_badge { StatusBadge }
-import ../rules/ledger { Request }
+import ../rules/requests { Request }
 import ../rules/settlement
 import ../saving
 import ../state

@@ -11,8 +11,8 @@ import ../parts/boxes { Boxes }
 import ../parts/credit_notes { CreditNotes }
 import ../parts/statement { Statement, Totals }
 import ../rules/desk
-import ../rules/ledger { Request }
 import ../rules/portions { total_credit }
+import ../rules/requests { Request }
 import ../saving
 import ../state
 import ../words

@@ -6,7 +6,7 @@ import extra/data_table
 import ../calendar
 import ../layout { Layout }
 import ../parts/status_badge { StatusBadge }
-import ../rules/ledger { Request }
+import ../rules/requests { Request }
 import ../rules/settlement { Status }
 import ../state
 import ../words
