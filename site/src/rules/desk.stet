@@ -59,10 +59,9 @@ pub fn Desk.add(edit self, goods: Goods) {
 // `seen` is the line as it was when the correction began. Returns false if it's no longer so.
 pub fn Desk.correct(edit self, seen: Line, goods: Goods) -> Bool {
   claim result == (old @crate).has(seen)
-  claim @crate == (old @crate).map(line => if line == seen { Line { ..line, goods } } else { line })
 
   // Nothing is overwritten that the person hasn't seen, such as another tab's "Opened".
-  claim every line in old @crate { line == seen or @crate.has(line) }
+  claim @crate == (old @crate).map(line => if line == seen { Line { ..line, goods } } else { line })
 
   at = @crate.find(seen) else return false
   @crate[at].goods = goods
