@@ -4,6 +4,7 @@ import ./calendar
 import ./demo
 import ./note_entry { NoteEntry }
 import ./rules/goods { Goods, Line }
+import ./rules/ledger { Reopening }
 import ./rules/notes { Note }
 import ./rules/packing
 import ./rules/portions { Portion }
@@ -48,7 +49,7 @@ pub fn finish(agreed: [Portion], signed_by: Str) -> Int? {
   change(desk => desk.finish(agreed, signed_by, date, shown_in_fewer_boxes: as_shown))
 }
 
-pub fn reopen(number: Int) -> Bool? {
+pub fn reopen(number: Int) -> Reopening? {
   date = calendar.refresh()
   change(desk => desk.reopen(number, date))
 }

@@ -3,7 +3,7 @@ import json { Json }
 import time { Date }
 import ./batches { Recall }
 import ./goods { Delivery, Goods, Line }
-import ./ledger { Ledger, with_note, without_note }
+import ./ledger { Ledger, Reopening, with_note, without_note }
 import ./notes { Note }
 import ./portions { Portion }
 import ./requests { Request }
@@ -118,21 +118,17 @@ pub fn Desk.finish(
   number
 }
 
-// By the next day, its boxes are taken to have been collected.
-pub fn is_still_here(request: Request, today: Date) -> Bool { request.date == today }
-
-// Withdraws a request, and puts its lines back in the crate. Returns false if it's too late, if it
-// has a note, or if a later return has to be reopened first.
-pub fn Desk.reopen(edit self, number: Int, today: Date) -> Bool {
-  claim result == any it in old @ledger.requests {
+// Withdraws a return and puts its lines back in the crate, or else says why that isn't allowed.
+pub fn Desk.reopen(edit self, number: Int, today: Date) -> Reopening {
+  claim (result == :allowed) == any it in old @ledger.requests {
     it.number == number
       and it.date == today
       and it.notes.is_empty()
       and every later in old @ledger.requests { not later.follows_on(it) }
   }
 
-  claim if not result { identical(self, old self) }
-  claim if result {
+  claim if result != :allowed { identical(self, old self) }
+  claim if result == :allowed {
     @ledger.requests == (old @ledger.requests).filter(it => it.number != number)
       and not @uses_fewer_boxes
   }
@@ -140,19 +136,19 @@ pub fn Desk.reopen(edit self, number: Int, today: Date) -> Bool {
   // The crate keeps its own lines, and gains exactly the goods of that return.
   claim every at, line in old @crate { @crate.get(at) == line }
   claim every it in old @ledger.requests {
-    if result and it.number == number {
+    if result == :allowed and it.number == number {
       goods_in(@crate) == goods_in(old @crate) + goods_in(it.lines)
     }
   }
 
-  request = @ledger.request(number) else return false
-  if not is_still_here(request, today) or not request.notes.is_empty() { return false }
-  if @ledger.to_reopen_before(request) is not none { return false }
+  request = @ledger.request(number) else return :refused(:no_return)
+  reopening = @ledger.reopening(request, today)
+  if reopening != :allowed { return reopening }
   @ledger.withdraw(number)
   @uses_fewer_boxes = false
   for line in request.lines { @add(line.goods) }
 
-  true
+  :allowed
 }
 
 pub fn Desk.record_note(edit self, seen: Request, note: Note) {

@@ -35,9 +35,9 @@ test "a return can't be finished twice, unsigned, or at yesterday's credit" {
 test "reopening frees the packs, only once and only on the same day" {
   var desk = desk_with(7)
   number = sign(edit desk)
-  expect not desk.reopen(number, days_ago(-1))
-  expect desk.reopen(number, today)
-  expect not desk.reopen(number, today)
+  expect desk.reopen(number, days_ago(-1)) == :refused(:too_old)
+  expect desk.reopen(number, today) == :allowed
+  expect desk.reopen(number, today) == :refused(:no_return)
   expect total_credit(desk.portions(today)) == 7 * 400
   expect sign(edit desk) == number + 1
 }
@@ -53,7 +53,7 @@ test "reopening one of the day's returns leaves the others as they were" {
 
   var others = copy desk.ledger.requests
   reopened = others.remove(each(0..3))
-  expect desk.reopen(reopened.number, today)
+  expect desk.reopen(reopened.number, today) == :allowed
   expect desk.ledger.requests == others
 }
 
@@ -70,9 +70,10 @@ test "the latest return with a batch in common has to be reopened first, even if
   }
 
   before = copy desk
-  expect not desk.reopen(first, today) and desk == before
-  expect desk.ledger.requests.map(it => desk.ledger.to_reopen_before(it)?.number)
-    == [1043, 1044, 1044, none]
+  expect desk.reopen(first, today) == :refused(:waits_for(1043)) and desk == before
+  expect desk.ledger.requests.map(it => desk.ledger.reopening(it, today)) == [
+    :refused(:waits_for(1043)), :refused(:waits_for(1044)), :refused(:waits_for(1044)), :allowed,
+  ]
 }
 
 test "a return that an earlier version left wrongly matched can still be read" {
@@ -96,7 +97,7 @@ test "reopening puts a return's goods after what's already in the crate" {
   desk.add(opened)
   number = sign(edit desk)
   desk.add(sound(1))
-  expect desk.reopen(number, today)
+  expect desk.reopen(number, today) == :allowed
   expect desk.crate.map(line => line.goods) == [sound(1), sound(12), opened]
 }
 
@@ -150,7 +151,7 @@ test "a crate keeps its fewer boxes until it's finished, emptied or has a return
   desk.add(sound(2))
   expect desk.correct(copy desk.crate[1], sound(3))
   _ = desk.remove(desk.crate[0].id)
-  expect not desk.reopen(earlier, days_ago(-1))
+  expect desk.reopen(earlier, days_ago(-1)) == :refused(:too_old)
   expect desk.uses_fewer_boxes
 
   match each("finish", "remove", "reopen", "start over") {

@@ -11,6 +11,11 @@ import ./requests { Request, counted }
 
 const first_number = 1041
 
+pub type Reopening = allowed | refused(NotReopened)
+
+// Why a return can't be reopened. `waits_for` has the number of a later one to reopen first.
+pub type NotReopened = no_return | has_note | too_old | waits_for(Int)
+
 // Why a note wasn't removed.
 pub type NotRemoved = already_gone | overdraws(List<Delivery>)
 
@@ -113,8 +118,21 @@ pub fn Ledger.request(self, number: Int) -> Request? {
   @requests.first_where(request => request.number == number)
 }
 
+// A later return is named last, since reopening that wouldn't help with the other reasons.
+pub fn Ledger.reopening(self, request: Request, today: Date) -> Reopening {
+  if not request.notes.is_empty() { return :refused(:has_note) }
+
+  // By the next day, its boxes are taken to have been collected.
+  if request.date != today { return :refused(:too_old) }
+  if @to_reopen_before(request) is some(later) {
+    :refused(:waits_for(later.number))
+  } else {
+    :allowed
+  }
+}
+
 // The latest of the returns that have to be reopened before this one can be.
-pub fn Ledger.to_reopen_before(self, request: Request) -> Request? {
+fn Ledger.to_reopen_before(self, request: Request) -> Request? {
   claim if result is some(found) { @requests.has(found) and found.follows_on(request) }
   claim every it in @requests {
     if it.follows_on(request) { result is some(found) and found.number >= it.number }

@@ -351,7 +351,7 @@ fn take_a_step(edit real: Desk, edit model: Model, stocks: [Stock], step: Step) 
     }
     :reopen => {
       number = model.next_number - Sim.below(4)
-      expect real.reopen(number, model.date) == model.reopen(number)
+      expect (real.reopen(number, model.date) == :allowed) == model.reopen(number)
 
       // A return that was matched to packs that had come back can't be decided without the note.
       if not model.has_had_packs_back { check_returns_afresh(real.ledger) }

@@ -75,7 +75,7 @@ test "a return that has a note can't be reopened" {
   var desk = desk_with_a_return()
   record(edit desk, "1", [Answer { row: 0, amount: 1 }])
   before = copy desk
-  expect not desk.reopen(1041, today) and desk == before
+  expect desk.reopen(1041, today) == :refused(:has_note) and desk == before
 }
 
 test "a note can be removed unless its packs that came back have gone again" {
@@ -93,10 +93,10 @@ test "a note can be removed unless its packs that came back have gone again" {
   desk.remove_note(1041, one)
   expect first(desk).notes == [two] and total_credit(desk.portions(today)) == 0
 
-  expect desk.reopen(later, today)
+  expect desk.reopen(later, today) == :allowed
   desk.remove_note(1041, two)
   expect desk.ledger.requests == desk_with_a_return().ledger.requests
-  expect desk.reopen(1041, today)
+  expect desk.reopen(1041, today) == :allowed
 }
 
 test "a removal names just the deliveries that would be overdrawn" {

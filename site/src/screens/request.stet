@@ -10,7 +10,7 @@ import ../layout { Layout }
 import ../parts/boxes { Boxes }
 import ../parts/credit_notes { CreditNotes }
 import ../parts/statement { Statement, Totals }
-import ../rules/desk
+import ../rules/ledger { NotReopened }
 import ../rules/portions { total_credit }
 import ../rules/requests { Request }
 import ../saving
@@ -35,7 +35,7 @@ pub view NoSuchReturn(number: Int) {
 }
 
 view Finished(request: Request) {
-  in_the_way = why_not_reopened(request.number)
+  reopening = state.ledger.reopening(request, calendar.today)
   cartons = request.cartons()
 
   <header>
@@ -47,7 +47,7 @@ view Finished(request: Request) {
       </p>
     </hgroup>
     <div class="row">
-      if desk.is_still_here(request, calendar.today) and in_the_way is none {
+      if reopening == :allowed {
         <button class="ghost" on.click={ask_to_reopen(request.number)}>
           <Icon name={icons.undo_2}/>"Reopen"
         </button>
@@ -59,7 +59,11 @@ view Finished(request: Request) {
       }
     </div>
   </header>
-  if in_the_way is some(why) { <p class="muted reopen-first">{why}</p> }
+
+  // Most returns are too old, so that goes without saying.
+  if reopening is :refused(refusal) and refusal != :too_old {
+    <p class="muted reopen-first">{why_not(refusal)}</p>
+  }
   <CreditNotes request={request}/>
 
   // A return that isn't saved would stop counting against its deliveries, so it mustn't be sent.
@@ -84,16 +88,13 @@ view Finished(request: Request) {
   </div>
 }
 
-// No other return is named if this one is too old, since reopening that wouldn't help then.
-fn why_not_reopened(number: Int) -> Text? {
-  request = try state.ledger.request(number)
-  if not request.notes.is_empty() {
-    return "This return can't be reopened, since it has a credit note."
+fn why_not(refusal: NotReopened) -> Text {
+  match refusal {
+    :has_note => "This return can't be reopened, since it has a credit note."
+    :waits_for(later) =>
+      "This return can't be reopened until R-{later} is, since they have a batch in common."
+    :too_old | :no_return => "This return can no longer be reopened."
   }
-
-  if not desk.is_still_here(request, calendar.today) { return none }
-  later = try state.ledger.to_reopen_before(request)
-  "This return can't be reopened until {later.label()} is, since they have a batch in common."
 }
 
 action ask_to_reopen(number: Int) {
@@ -101,12 +102,9 @@ action ask_to_reopen(number: Int) {
 
   detail = "Its packs go back in the crate. Throw away any labels that you've printed for it."
   if not await dialog.confirm("Reopen this return?", detail: detail, accept: "Reopen it") { return }
-  is_reopened = state.reopen(number) else return
-  if is_reopened {
-    router.push("/")
-  } else if why_not_reopened(number) is some(why) {
-    toasts.show(why, kind: :warning)
-  } else {
-    toasts.show("This return can no longer be reopened.", kind: :warning)
+  reopening = state.reopen(number) else return
+  match reopening {
+    :allowed => router.push("/")
+    :refused(refusal) => toasts.show(why_not(refusal), kind: :warning)
   }
 }
