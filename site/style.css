@@ -15,21 +15,21 @@ h1 { font-size: 2rem }
 .two-lines { display: grid }
 .two-lines > small { color: var(--muted-foreground); font-weight: normal }
 
-/* Each destination has one color, wherever it's drawn. */
-.bin-restock { --bin: light-dark(#1d7040, #6fd397) }
-.bin-cold { --bin: light-dark(#1762ad, #7dbcf7) }
-.bin-recall { --bin: light-dark(#b8232b, #ff8f8f) }
-.bin-disposal { --bin: light-dark(#8a5600, #f0bc5e) }
-.bin-stays { --bin: light-dark(#625d57, #b8b2aa) }
+/* Each kind has one color, wherever it's drawn. */
+.kind-restock { --kind: light-dark(#1d7040, #6fd397) }
+.kind-cold { --kind: light-dark(#1762ad, #7dbcf7) }
+.kind-recall { --kind: light-dark(#b8232b, #ff8f8f) }
+.kind-disposal { --kind: light-dark(#8a5600, #f0bc5e) }
+.kind-stays { --kind: light-dark(#625d57, #b8b2aa) }
 
-.bin-tag {
+.kind-tag {
   display: inline-flex;
   align-items: center;
   gap: 0.3rem;
   padding: 0.1rem 0.55rem;
   border-radius: 1rem;
-  background: color-mix(in oklab, var(--bin) 13%, var(--card));
-  color: var(--bin);
+  background: color-mix(in oklab, var(--kind) 13%, var(--card));
+  color: var(--kind);
   font-size: 0.8rem;
   font-weight: 600;
   white-space: nowrap;

@@ -44,7 +44,7 @@ test "the largest line is boxed in full, but credited only for what was delivere
   tab.click("Intact")
   tab.click("No record")
   tab.click("Add to crate")
-  expect tab.texts(css(".pile.bin-recall small")) == ["1,989 packs in 42 boxes"]
+  expect tab.texts(css(".pile.kind-recall small")) == ["1,989 packs in 42 boxes"]
   expect tab.texts(css(".total")) == ["$78.00"]
 }
 

@@ -35,7 +35,7 @@ fn terms(portion: Portion, source: Source) -> Text {
     :expired if source.percent > 0 => "Earns {source.percent}% for {policy.expired_days} days."
     :expired => "That's over {policy.expired_days} days ago, so there's no credit."
     :resalable if source.percent < 100 => "Over {policy.full_credit_days} days since delivery, so there's a {100 - source.percent}% restocking fee."
-    :resalable if portion.bin() == :cold =>
+    :resalable if portion.kind() == :cold =>
       "Kept cold, and inside the {policy.fridge_days}-day window."
     :resalable => "Inside the {policy.full_credit_days}-day window."
     else => "No credit."
@@ -67,7 +67,7 @@ fn gap(portion: Portion, books: Books) -> Text {
 }
 
 pub fn overview(portions: [Portion], boxes: Int) -> Text {
-  staying = total_packs(portions.filter(portion => portion.bin() == :stays))
+  staying = total_packs(portions.filter(portion => portion.kind() == :stays))
   going = total_packs(portions) - staying
   if going == 0 { return "There's nothing to send back." }
   sent = "{words.packs(going)} to send in {words.boxes(boxes)}"

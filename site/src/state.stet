@@ -41,7 +41,7 @@ pub fn load_sample() {
 
 pub fn use_fewer_boxes(is_wanted: Bool) { _ = change(desk => desk.use_fewer_boxes(is_wanted)) }
 
-// Returns the new request's number.
+// Gives the new return's number.
 pub fn finish(agreed: [Portion], signed_by: Str) -> Int? {
   // This is read first, since `change` may find that another tab has chosen other boxes.
   as_shown = @uses_fewer_boxes

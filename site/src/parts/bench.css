@@ -11,7 +11,7 @@ ul {
 }
 
 .pile { display: grid; align-content: start; text-align: center }
-.pile b { margin-top: 0.4rem; color: var(--bin) }
+.pile b { margin-top: 0.4rem; color: var(--kind) }
 
 .bottom-line { justify-content: space-between; margin: 0; padding: 0.75rem 1rem; border-top: 1px solid var(--border) }
 .bottom-line p { margin: 0 }

@@ -1,18 +1,18 @@
 // The packing bench: how many packs are going each way, and what they're worth.
 import icons { Icon }
 import locale
-import ./bins
 import ./carton_picture { CartonPicture }
+import ./kinds
 import ../calendar
 import ../rules/deadline
-import ../rules/portions { Bin, total_credit, total_packs }
+import ../rules/portions { Kind, total_credit, total_packs }
 import ../state
 import ../words
 
 pub view Bench() {
   <section class="card bench" aria-label="Sorted so far">
     <ul>
-      for bin in Bin.all { <Pile bin={bin}/> }
+      for kind in Kind.all { <Pile kind={kind}/> }
     </ul>
     <div class="row bottom-line">
       <p role="status">
@@ -38,13 +38,13 @@ view DeadlineNotice() {
   </p>
 }
 
-view Pile(bin: Bin) {
-  packs = total_packs(state.portions.filter(portion => portion.bin() == bin))
-  boxes = state.cartons.count(carton => carton.bins.has(bin))
+view Pile(kind: Kind) {
+  packs = total_packs(state.portions.filter(portion => portion.kind() == kind))
+  boxes = state.cartons.count(carton => carton.kinds.has(kind))
 
-  <li class="pile bin-{bin.name}">
-    <CartonPicture bin={bin} packs={packs}/>
-    <b>{bins.title(bin)}</b>
+  <li class="pile kind-{kind.name}">
+    <CartonPicture kind={kind} packs={packs}/>
+    <b>{kinds.title(kind)}</b>
     <small class="muted">
       {words.packs(packs)}
       if boxes > 1 { " in {words.boxes(boxes)}" }

@@ -8,7 +8,7 @@ ol, ul { margin: 0; padding: 0; list-style: none }
   display: flex;
   flex-direction: column;
   overflow: hidden;
-  border: 2px solid var(--bin);
+  border: 2px solid var(--kind);
   border-radius: var(--radius);
   background: var(--card);
 }
@@ -19,7 +19,7 @@ h3 {
   gap: 0.5rem;
   margin: 0;
   padding: 0.5rem 0.85rem;
-  background: var(--bin);
+  background: var(--kind);
   color: var(--card);
   font-size: 1.15rem;
   font-weight: 700;
@@ -28,7 +28,7 @@ h3 {
 }
 
 .place, .continued { margin: 0.6rem 0.85rem 0; font-weight: 700 }
-.handling { margin: 0 0.85rem 0.6rem; color: var(--bin); font-size: 0.85rem }
+.handling { margin: 0 0.85rem 0.6rem; color: var(--kind); font-size: 0.85rem }
 
 /* A joined box has a heading for each kind. */
 h4 {
@@ -38,7 +38,7 @@ h4 {
   margin: 0.6rem 0 0;
   padding: 0.5rem 0.85rem 0;
   border-top: 2px solid;
-  color: var(--bin);
+  color: var(--kind);
   font-size: 1rem;
   font-weight: 700;
   letter-spacing: 0.05em;
@@ -63,7 +63,7 @@ h4 {
   .boxes { grid-template-columns: 1fr 1fr; break-after: page }
   .box, .further { display: block; break-inside: avoid }
   .picture, .contents .printed-further { display: none }
-  h3 { border-bottom: 4px solid; background: none; color: var(--bin); font-size: 1.6rem }
+  h3 { border-bottom: 4px solid; background: none; color: var(--kind); font-size: 1.6rem }
 }
 
 @media print and (orientation: landscape) {

@@ -1,12 +1,12 @@
 // A card for each box, which lists what goes in it.
 import ./barcode { Barcode }
-import ./bins { BinIcon }
 import ./carton_picture { CartonPicture }
+import ./kinds { KindIcon }
 import ../demo
 import ../rules/expiry
 import ../rules/goods { Line }
 import ../rules/packing { Carton }
-import ../rules/portions { Bin }
+import ../rules/portions { Kind }
 import ../words
 
 // A card is never split between sheets, so it prints only the lines that are sure to fit on one.
@@ -19,22 +19,22 @@ const lines_on_further_card = 8
 pub view Boxes(cartons: [Carton], number: Int? = none) {
   <ol class="boxes">
     for i, carton in cartons key i {
-      first = carton.bins[0]
-      is_joined = carton.bins.size > 1
+      first = carton.kinds[0]
+      is_joined = carton.kinds.size > 1
       place = "Box {i + 1} of {cartons.size}"
       printed = lines_printed_for_each_kind(carton)
-      <li class="box bin-{first.name}">
+      <li class="box kind-{first.name}">
         <div class="picture">
-          <CartonPicture bin={first} packs={carton.packs} kinds={kind_of_each_pack(carton)}/>
+          <CartonPicture kind={first} packs={carton.packs} kinds={kind_of_each_pack(carton)}/>
         </div>
         <div class="label">
-          <h3><BinIcon bin={first}/>{carton.bins.map(bin => bins.title(bin)).join(" + ")}</h3>
+          <h3><KindIcon kind={first}/>{carton.kinds.map(kind => kinds.title(kind)).join(" + ")}</h3>
           <p class="place">"{place} · {words.packs(carton.packs)}"</p>
-          for bin in carton.bins {
-            <div class="kind bin-{bin.name}">
-              if is_joined { <h4><BinIcon bin={bin}/>{bins.title(bin)}</h4> }
-              <p class="handling">{bins.handling(bin)}</p>
-              <Contents lines={lines_of(carton, bin)} printed={printed}/>
+          for kind in carton.kinds {
+            <div class="kind kind-{kind.name}">
+              if is_joined { <h4><KindIcon kind={kind}/>{kinds.title(kind)}</h4> }
+              <p class="handling">{kinds.handling(kind)}</p>
+              <Contents lines={lines_of(carton, kind)} printed={printed}/>
             </div>
           }
           if number is some(finished) {
@@ -43,12 +43,12 @@ pub view Boxes(cartons: [Carton], number: Int? = none) {
           }
         </div>
       </li>
-      for bin in carton.bins {
-        lines = lines_of(carton, bin)
+      for kind in carton.kinds {
+        lines = lines_of(carton, kind)
         for from in printed..lines.size by lines_on_further_card {
           <FurtherCard
             name={if number is some(finished) { "R-{finished} · {place}" } else { place }}
-            bin={bin}
+            kind={kind}
             lines={lines[from..min(from + lines_on_further_card, lines.size)]}
           />
         }
@@ -57,11 +57,11 @@ pub view Boxes(cartons: [Carton], number: Int? = none) {
   </ol>
 }
 
-view FurtherCard(name: Str, bin: Bin, lines: [(Line, Int)]) {
-  <li class="further bin-{bin.name}">
+view FurtherCard(name: Str, kind: Kind, lines: [(Line, Int)]) {
+  <li class="further kind-{kind.name}">
     <div class="label">
       <p class="continued">"{name}, continued"</p>
-      <h4><BinIcon bin={bin}/>{bins.title(bin)}</h4>
+      <h4><KindIcon kind={kind}/>{kinds.title(kind)}</h4>
       <Contents lines={lines} printed={lines.size}/>
     </div>
   </li>
@@ -92,21 +92,21 @@ view Contents(lines: [(Line, Int)], printed: Int) {
 }
 
 fn lines_printed_for_each_kind(carton: Carton) -> Int {
-  if carton.bins.size == 1 { return lines_on_label }
-  all_fit = carton.bins.sum(bin => lines_of(carton, bin).size) <= lines_on_joined_label
-  if all_fit { lines_on_joined_label } else { lines_on_joined_label / carton.bins.size }
+  if carton.kinds.size == 1 { return lines_on_label }
+  all_fit = carton.kinds.sum(kind => lines_of(carton, kind).size) <= lines_on_joined_label
+  if all_fit { lines_on_joined_label } else { lines_on_joined_label / carton.kinds.size }
 }
 
 // Whoever packs a box can't tell which delivery a pack came from, so those are added together.
-fn lines_of(carton: Carton, bin: Bin) -> List<(Line, Int)> {
+fn lines_of(carton: Carton, kind: Kind) -> List<(Line, Int)> {
   var counts = Map<Line, Int>()
   for item in carton.items {
-    if item.portion.bin() == bin { counts.get_or_insert(item.portion.line, 0) += item.packs }
+    if item.portion.kind() == kind { counts.get_or_insert(item.portion.line, 0) += item.packs }
   }
 
   counts.map((line, packs) => (line, packs))
 }
 
-fn kind_of_each_pack(carton: Carton) -> List<Bin> {
-  carton.items.flat_map(item => List.filled(item.packs, item.portion.bin()))
+fn kind_of_each_pack(carton: Carton) -> List<Kind> {
+  carton.items.flat_map(item => List.filled(item.packs, item.portion.kind()))
 }

@@ -30,10 +30,10 @@ test "each box's label has its own number and barcode, and prints without the bu
   expect not tab.is_visible("Print labels and credit")
   expect tab.texts(css("figcaption")) == ["R-1043-1", "R-1043-2", "R-1043-3"]
   expect tab.texts(css(".count")) == ["48 ×", "2 ×", "1 ×"]
-  expect tab.has_text(css(".box.bin-disposal"), "Opened")
+  expect tab.has_text(css(".box.kind-disposal"), "Opened")
 
   // That's five bars for each of eight characters and two marks.
-  expect tab.count(css(".box.bin-disposal rect")) == 50
+  expect tab.count(css(".box.kind-disposal rect")) == 50
 }
 
 test "a label's bars, as they're drawn, spell its number in Code 39" {
@@ -78,7 +78,7 @@ test "a joined box's label has each kind, with its handling line and its packs b
 test "a return's page and the Returns list count a joined box once" {
   tab = open_joined_sample()
   expect tab.has_text(css("hgroup p"), "62 packs to send in 3 boxes, and 8 packs to keep.")
-  expect ["recall", "disposal"].map(it => tab.count(css(".box:nth-child(3) g.bin-{it}")))
+  expect ["recall", "disposal"].map(it => tab.count(css(".box:nth-child(3) g.kind-{it}")))
     == [10, 14]
   tab.click("Returns")
   expect tab.texts(css("tbody td"))[2..6] == ["Ada", "3", "62", "$524.09"]

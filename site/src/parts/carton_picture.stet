@@ -1,15 +1,15 @@
 // A carton with its front cut away, and a block inside for each pack.
 import ../rules/packing
-import ../rules/portions { Bin }
+import ../rules/portions { Kind }
 
 // Packs lie in layers of four by four.
 const side = 4
 
 // If the packs aren't all of the one kind, `kinds` has that of each.
-pub view CartonPicture(bin: Bin, packs: Int, kinds: [Bin] = []) {
-  <svg class="carton bin-{bin.name}" viewBox="-66 -50 132 108" aria-hidden="true">
+pub view CartonPicture(kind: Kind, packs: Int, kinds: [Kind] = []) {
+  <svg class="carton kind-{kind.name}" viewBox="-66 -50 132 108" aria-hidden="true">
     <path class="shadow" d="M0 0 58 29 0 58-58 29z"/>
-    if bin != :stays {
+    if kind != :stays {
       <path class="flap" d="M0-36-52-10-64-22-12-48zM0-36 52-10 64-22 12-48z"/>
       <path class="left-wall" d="M0-2-52 24V-10L0-36z"/>
       <path class="right-wall" d="M0-2 52 24V-10L0-36z"/>
@@ -17,16 +17,16 @@ pub view CartonPicture(bin: Bin, packs: Int, kinds: [Bin] = []) {
     }
     <path class="floor" d="M0-2 52 24 0 50-52 24z"/>
     <path class="edge" d="M-52 24 0 50 52 24v3L0 53-52 27z"/>
-    for index in 0..min(packs, packing.capacity(bin)) {
-      <Pack index={index} bin={kinds.get(index) else bin}/>
+    for index in 0..min(packs, packing.capacity(kind)) {
+      <Pack index={index} kind={kinds.get(index) else kind}/>
     }
   </svg>
 }
 
-view Pack(index: Int, bin: Bin) {
+view Pack(index: Int, kind: Kind) {
   (x, y) = position(index)
 
-  <g class="bin-{bin.name}" transform="translate({x} {y})">
+  <g class="kind-{kind.name}" transform="translate({x} {y})">
     <g class="pack" style.animation-delay="{index * 12}ms">
       <path class="top" d="M0-10 12-4 0 2-12-4z"/>
       <path class="left" d="M-12-4 0 2V12L-12 6z"/>

@@ -24,8 +24,9 @@ view Sum(label: Str, cents: Int) {
   <div><dt>{label}</dt><dd class.nil={cents == 0}>{words.money(cents)}</dd></div>
 }
 
-pub data Row {
-  position: Size,
+// What the table shows for one row.
+pub data Cells {
+  row: Size,
   product: Text,
   expected: Int,
   credited: Int,
@@ -36,10 +37,10 @@ pub data Row {
   over: Int,
 }
 
-pub Row is fields.Fields
+pub Cells is fields.Fields
 
 pub view ComparedRows(request: Request) {
-  live rows = request.sent_rows().map(position => row_for(request, position))
+  live rows = request.sent_rows().map(row => cells_for(request, row))
   live columns = [
     data_table.column("product", "Product", sortable: false, cell_class: "wrap"),
     data_table.column("expected", "Expected", sortable: false),
@@ -50,29 +51,29 @@ pub view ComparedRows(request: Request) {
     data_table.column("short", "Short", sortable: false),
     data_table.column("over", "Over", sortable: false),
   ]
-  live table = data_table.table(@rows, row => "{row.position}", @columns, is_paged: false)
+  live table = data_table.table(@rows, it => "{it.row}", @columns, is_paged: false)
 
   <data_table.Table table={@table} label="Notes against the expected credit" class="comparison">
     view body() {
       <EveryRow table={@table}>
-        view cell(row, field) {
-          portion = request.portions.get(row.position) else return
-          packs = settlement.packs_of(request, row.position)
+        view cell(cells, field) {
+          portion = request.portions.get(cells.row) else return
+          packs = settlement.packs_of(request, cells.row)
           match field {
             "product" => <div class="two-lines">
               <span>
-                {row.product} " "
+                {cells.product} " "
                 <span class="batch muted">{portion.line.goods.batch.label()}</span>
               </span>
               <small>{words.origin(portion)}</small>
             </div>
-            "expected" => <Figure cents={row.expected} is_always_shown={true}/>
-            "credited" => <Figure cents={row.credited} packs={packs.credited}/>
-            "awaited" => <Figure cents={row.awaited} packs={packs.unanswered}/>
-            "refused" => <Figure cents={row.refused} packs={packs.refused}/>
-            "back" => <Figure cents={row.back} packs={packs.back}/>
-            "short" => <Figure cents={row.short} is_owed={true}/>
-            else => <Figure cents={row.over}/>
+            "expected" => <Figure cents={cells.expected} is_always_shown={true}/>
+            "credited" => <Figure cents={cells.credited} packs={packs.credited}/>
+            "awaited" => <Figure cents={cells.awaited} packs={packs.unanswered}/>
+            "refused" => <Figure cents={cells.refused} packs={packs.refused}/>
+            "back" => <Figure cents={cells.back} packs={packs.back}/>
+            "short" => <Figure cents={cells.short} is_owed={true}/>
+            else => <Figure cents={cells.over}/>
           }
         }
       </EveryRow>
@@ -88,11 +89,11 @@ view Figure(cents: Int, packs: Int = 0, is_always_shown: Bool = false, is_owed: 
   </div>
 }
 
-fn row_for(request: Request, position: Size) -> Row {
-  tally = settlement.of_row(request, position)
-  Row {
-    position,
-    product: request.portions[position].line.goods.batch.product.title,
+fn cells_for(request: Request, row: Size) -> Cells {
+  tally = settlement.of_row(request, row)
+  Cells {
+    row,
+    product: request.portions[row].line.goods.batch.product.title,
     expected: tally.expected,
     credited: tally.credited,
     awaited: tally.awaited,

@@ -61,7 +61,7 @@ test "picking a batch keeps an expiry that was read from the pack" {
   tab = open_tab("/")
   tab.type("Expiry", "01/2027")
   add_packs(tab, "AMX-2417", 5)
-  expect tab.texts(css(".portion .bin-tag")) == ["Disposal"]
+  expect tab.texts(css(".portion .kind-tag")) == ["Disposal"]
   tab.click("Correct AMX-2417")
   pick_batch(tab, "amox")
   expect tab.value("Expiry") == "01/2027" and tab.count(css(".mismatch")) == 1
@@ -99,7 +99,7 @@ test "a correction to another batch replaces the expiry that the line was delive
   pick_batch(tab, "MET-6602")
   tab.click("Save changes")
   expect tab.texts(css(".facts")) == ["5 packs · Exp. 07/2028 · Intact · Room, 15–25 °C"]
-  expect tab.texts(css(".portion :is(.bin-tag, .credit)")) == ["Restock", "$17.45"]
+  expect tab.texts(css(".portion :is(.kind-tag, .credit)")) == ["Restock", "$17.45"]
 }
 
 test "a correction to another batch keeps any other expiry" {
@@ -123,7 +123,7 @@ test "typing another batch empties an expiry that the page filled in, and the fo
   expect tab.texts(css(".field-error")) == ["Enter the expiry's month and year, such as 03/2028."]
   tab.type("Expiry", "01/2027")
   tab.click("Add to crate")
-  expect tab.texts(css(".portion :is(.bin-tag, .credit)")) == ["Disposal", "$12.95"]
+  expect tab.texts(css(".portion :is(.kind-tag, .credit)")) == ["Disposal", "$12.95"]
 }
 
 test "a typed expiry stays, even if it's the one that the page had filled in" {

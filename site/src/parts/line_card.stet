@@ -1,7 +1,7 @@
 // One line of the crate, with what happens to each part of it.
 import icons { Icon }
-import ./bins { BinTag }
 import ./entry_form
+import ./kinds { KindTag }
 import ../calendar
 import ../explain
 import ../rules/expiry
@@ -46,7 +46,7 @@ pub view LineCard(line: Line) {
 
 view PortionRow(portion: Portion) {
   <div class="portion">
-    <div class="where"><BinTag bin={portion.bin()}/></div>
+    <div class="where"><KindTag kind={portion.kind()}/></div>
     <div class="two-lines why">
       <span><b>"{words.packs(portion.packs)}."</b> " {explain.reason(portion, state.books)}"</span>
       if explain.working(portion, calendar.today) is some(working) { <small>{working}</small> }

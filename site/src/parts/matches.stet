@@ -22,7 +22,7 @@ pub view Matches(batch: Batch) {
       </small>
     </div>
     for recall in state.books.recalls if recall.covers(batch) key recall.notice {
-      <p class="recalled bin-recall" role="alert">
+      <p class="recalled kind-recall" role="alert">
         <Icon name={icons.octagon_alert}/>
         <span><b>"Recall {recall.notice}."</b> " {recall.reason}"</span>
       </p>

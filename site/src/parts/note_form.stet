@@ -1,7 +1,7 @@
 // The form that records a credit note on a finished return.
 import icons { Icon }
 import widgets/toasts
-import ./bins { BinTag }
+import ./kinds { KindTag }
 import ../note_entry { Field, Mistake, NoteEntry, RowEntry }
 import ../rules/notes { Refusal }
 import ../rules/requests { Request }
@@ -109,7 +109,7 @@ view RowFields(request: Request, problem: Problem?, edit typed: RowEntry) {
       <span>
         <b>{batch.product.title}</b> " "
         <span class="batch">{batch.label()}</span> " "
-        <BinTag bin={portion.bin()}/>
+        <KindTag kind={portion.kind()}/>
       </span>
       <small>
         "{words.origin(portion)} · {words.money(portion.credit_per_pack())} each · "

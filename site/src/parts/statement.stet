@@ -1,33 +1,33 @@
 // The credit explained: a row for each portion, and the totals.
 import fields
 import extra/data_table
-import ./bins { BinTag }
 import ./every_row { EveryRow }
+import ./kinds { KindTag }
 import ../explain
 import ../rules/breakdown
 import ../rules/matching { Books }
-import ../rules/portions { Bin, Portion, total_credit }
+import ../rules/portions { Kind, Portion, total_credit }
 import ../words
 
-pub data Row {
-  position: Int,
+// What the table shows for one row.
+pub data Cells {
+  row: Int,
   product: Text,
   batch: Text,
-  bin: Bin,
+  kind: Kind,
   packs: Int,
   reason: Text,
   working: Text,
   credit: Int,
 }
 
-pub Row is fields.Fields
+pub Cells is fields.Fields
 
 pub view Statement(portions: [Portion], books: Books) {
-  live rows =
-    List.filled_by(portions.size, position => row_for(position, portions[position], books))
+  live rows = List.filled_by(portions.size, row => cells_for(row, portions[row], books))
   live columns = [
     data_table.column("product", "Product", width: 180),
-    data_table.column("bin", "Goes to", width: 160),
+    data_table.column("kind", "Goes to", width: 160),
     data_table.column("packs", "Packs", width: 100),
     data_table.column("reason", "Why", sortable: false, cell_class: "wrap"),
     data_table.column("credit", "Credit", width: 110),
@@ -35,24 +35,24 @@ pub view Statement(portions: [Portion], books: Books) {
 
   // All the rows are on one page, so that the total can be checked against them.
   live table =
-    data_table.table(@rows, row => "{row.position}", @columns, default_sort: "bin", is_paged: false)
+    data_table.table(@rows, it => "{it.row}", @columns, default_sort: "kind", is_paged: false)
 
   <data_table.Table table={@table} label="Credit, line by line" class="statement">
     view body() {
       <EveryRow table={@table}>
-        view cell(row, field) {
+        view cell(cells, field) {
           match field {
             "product" => <div class="two-lines">
-              {row.product}<small class="batch">{row.batch}</small>
+              {cells.product}<small class="batch">{cells.batch}</small>
             </div>
-            "bin" => <BinTag bin={row.bin}/>
+            "kind" => <KindTag kind={cells.kind}/>
             "reason" => <div class="two-lines">
-              {row.reason}<small class="working">{row.working}</small>
+              {cells.reason}<small class="working">{cells.working}</small>
             </div>
-            "credit" => <b class="credit" class.muted={row.credit == 0}>
-              {words.money(row.credit)}
+            "credit" => <b class="credit" class.muted={cells.credit == 0}>
+              {words.money(cells.credit)}
             </b>
-            else => <span class="packs">"{row.packs}"</span>
+            else => <span class="packs">"{cells.packs}"</span>
           }
         }
       </EveryRow>
@@ -78,13 +78,13 @@ view Deduction(label: Str, cents: Int) {
   }
 }
 
-fn row_for(position: Int, portion: Portion, books: Books) -> Row {
+fn cells_for(row: Int, portion: Portion, books: Books) -> Cells {
   batch = portion.line.goods.batch
-  Row {
-    position,
+  Cells {
+    row,
     product: batch.product.title,
     batch: batch.label(),
-    bin: portion.bin(),
+    kind: portion.kind(),
     packs: portion.packs,
     reason: explain.reason(portion, books),
     working: explain.working(portion, books.today) else "",

@@ -2,11 +2,11 @@
 // the letter, and doesn't know that only one pair can be joined. A box is the kind of each pack in
 // it.
 import ./packing { Carton }
-import ./portions { Bin }
+import ./portions { Kind }
 
-pub fn boxes(packs: [Bin], uses_fewer_boxes: Bool) -> List<List<Bin>> {
-  var filled = List<List<Bin>>()
-  for kind in [Bin.restock, Bin.cold, Bin.recall, Bin.disposal] {
+pub fn boxes(packs: [Kind], uses_fewer_boxes: Bool) -> List<List<Kind>> {
+  var filled = List<List<Kind>>()
+  for kind in [Kind.restock, Kind.cold, Kind.recall, Kind.disposal] {
     of_kind = packs.filter(it => it == kind)
     for box in of_kind.chunks(if kind == :cold { 16 } else { 48 }) { filled.push(box) }
   }
@@ -14,7 +14,7 @@ pub fn boxes(packs: [Bin], uses_fewer_boxes: Bool) -> List<List<Bin>> {
   if uses_fewer_boxes { joined(filled) } else { filled }
 }
 
-fn joined(take filled: List<List<Bin>>) -> List<List<Bin>> {
+fn joined(take filled: List<List<Kind>>) -> List<List<Kind>> {
   loop {
     var choices = List<(Int, Int, Int, Int)>()
     for from, small in filled {
@@ -34,6 +34,6 @@ fn joined(take filled: List<List<Bin>>) -> List<List<Bin>> {
 }
 
 // Real cartons, written as the model's boxes are.
-pub fn kinds_in(cartons: [Carton]) -> List<List<Bin>> {
-  cartons.map(carton => carton.items.flat_map(it => List.filled(it.packs, it.portion.bin())))
+pub fn kinds_in(cartons: [Carton]) -> List<List<Kind>> {
+  cartons.map(carton => carton.items.flat_map(it => List.filled(it.packs, it.portion.kind())))
 }

@@ -83,7 +83,7 @@ pub fn Desk.use_fewer_boxes(edit self, is_wanted: Bool) {
 
 pub fn Desk.portions(self, today: Date) -> List<Portion> { @ledger.books(today).assess(@crate) }
 
-// Files the crate as a request, and returns its number. `shown` is what the person has agreed to,
+// Files the crate as a return, and returns its number. `shown` is what the person has agreed to,
 // which another tab or a new day may have changed. It gets the boxes that they were shown, whatever
 // another tab has chosen since.
 pub fn Desk.finish(
@@ -97,7 +97,7 @@ pub fn Desk.finish(
   claim succeeds
     == ((old self).portions(today) == shown
       and not signed_by.is_blank()
-      and any it in shown { it.bin() != :stays })
+      and any it in shown { it.kind() != :stays })
   claim if succeeds {
     @crate.is_empty()
       and @ledger.requests.last() is some(filed)
@@ -111,7 +111,7 @@ pub fn Desk.finish(
   }
 
   if @portions(today) != shown { fail Refusal.out_of_date }
-  if shown.all(portion => portion.bin() == :stays) { fail Refusal.nothing_to_send }
+  if shown.all(portion => portion.kind() == :stays) { fail Refusal.nothing_to_send }
   if signed_by.is_blank() { fail Refusal.unsigned }
   number = @ledger.file(@crate, signed_by.trim(), today, shown_in_fewer_boxes)
   @crate.clear()

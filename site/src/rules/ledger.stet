@@ -144,7 +144,7 @@ fn Ledger.to_reopen_before(self, request: Request) -> Request? {
   )
 }
 
-// Returns the new request's number.
+// Gives the new return's number.
 pub fn Ledger.file(
   edit self,
   lines: [Line],

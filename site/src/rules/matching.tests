@@ -1,7 +1,7 @@
 import time { YearMonth }
 import ./batches { Batch }
 import ./goods { History, Seal }
-import ./portions { Bin, total_credit }
+import ./portions { Kind, total_credit }
 import ./products { Quantity }
 import ./samples { delivered, lines_of, recall_of, sound, today }
 
@@ -9,10 +9,10 @@ fn books_of(deliveries: [Delivery]) -> Books {
   Books { deliveries, recalls: [], earlier: [], today }
 }
 
-// Each portion's packs, invoice, bin and credit.
-fn outcome(books: Books, crate: [Goods]) -> List<(Int, Int?, Bin, Int)> {
+// Each portion's packs, invoice, kind and credit.
+fn outcome(books: Books, crate: [Goods]) -> List<(Int, Int?, Kind, Int)> {
   books.assess(lines_of(crate))
-    .map(it => (Int(it.packs), it.source?.delivery.invoice, it.bin(), it.credit()))
+    .map(it => (Int(it.packs), it.source?.delivery.invoice, it.kind(), it.credit()))
 }
 
 test "resalable packs come from the newest delivery first, each at its own price" {

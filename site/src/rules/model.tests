@@ -9,7 +9,7 @@ import ./desk { Desk }
 import ./goods { Delivery, Goods, History, Seal }
 import ./ledger { Ledger }
 import ./notes { Answer, Note }
-import ./portions { Bin, Portion, total_credit }
+import ./portions { Kind, Portion, total_credit }
 import ./products { Product, Quantity }
 import ./requests { Request }
 import ./samples { delivered, recall_of, today }
@@ -47,7 +47,7 @@ data Pack { stock: Stock, invoice: Int, date: Date, paid: Int }
 
 data Decision {
   matched: Pack?,
-  bin: Bin,
+  kind: Kind,
   credit: Int,
   row: Int = 0,
   fate: Fate = :unanswered,
@@ -61,7 +61,7 @@ data Return {
   date: Date,
   entries: List<Entry>,
   decisions: List<Decision>,
-  boxes: List<List<Bin>>,
+  boxes: List<List<Kind>>,
   notes: List<Note> = [],
 }
 
@@ -76,7 +76,7 @@ data Model {
 }
 
 // The table of terms, a row to a line: where a pack goes, and the percent that it earns.
-fn terms(entry: Entry, days_held: Int, date: Date) -> (Bin, Int) {
+fn terms(entry: Entry, days_held: Int, date: Date) -> (Kind, Int) {
   last_day = entry.stock.expiry().last_day()
   sixth_month = date.year_month().plus_months(6) else panic("that's a month")
   is_chilled = entry.stock == :chilled
@@ -99,22 +99,22 @@ fn proper_history(stock: Stock) -> History {
 
 // Matches one of the entry's packs, and takes its match out of `unreturned`.
 fn decide(edit unreturned: List<Pack>, entry: Entry, date: Date) -> Decision {
-  (best_bin, _) = terms(entry, 0, date)
-  is_resalable = best_bin is :restock | :cold
+  (best_kind, _) = terms(entry, 0, date)
+  is_resalable = best_kind is :restock | :cold
   unreturned.sort_by(pack => {
     age = time.days_between(pack.date, date)
     (if is_resalable { age } else { -age }, pack.invoice)
   })
 
   for at in 0..unreturned.size {
-    (bin, percent) = terms(entry, time.days_between(unreturned[at].date, date), date)
-    if unreturned[at].stock == entry.stock and bin != :stays {
+    (kind, percent) = terms(entry, time.days_between(unreturned[at].date, date), date)
+    if unreturned[at].stock == entry.stock and kind != :stays {
       pack = unreturned.remove(at)
-      return Decision { matched: pack, bin, credit: (pack.paid * percent + 50) / 100 }
+      return Decision { matched: pack, kind, credit: (pack.paid * percent + 50) / 100 }
     }
   }
 
-  Decision { matched: none, bin: if is_resalable { :stays } else { best_bin }, credit: 0 }
+  Decision { matched: none, kind: if is_resalable { :stays } else { best_kind }, credit: 0 }
 }
 
 fn Model.decisions(self) -> List<Decision> {
@@ -139,12 +139,12 @@ fn Model.decisions(self) -> List<Decision> {
 
 fn Model.finish(edit self) -> Int? {
   decisions = @decisions()
-  if decisions.all(it => it.bin == :stays) { return none }
+  if decisions.all(it => it.kind == :stays) { return none }
   for pack in decisions.filter_map(it => it.matched) {
     _ = @unreturned.remove(@unreturned.find(pack) else panic("it was matched"))
   }
 
-  boxes = box_model.boxes(decisions.map(it => it.bin), @is_ticked)
+  boxes = box_model.boxes(decisions.map(it => it.kind), @is_ticked)
   @returns.push(Return { number: @next_number, date: @date, entries: @crate, decisions, boxes })
   @crate.clear()
   @is_ticked = false
@@ -174,7 +174,7 @@ fn Model.record(edit self, at: Int, note: Note) -> Bool {
   if plain == "" or sent.notes.any(it => it.number.trim().lower_ascii() == plain) { return false }
   var says_something = false
   for answer in note.answers {
-    if not sent.decisions.any(it => it.row == answer.row and it.bin != :stays) { return false }
+    if not sent.decisions.any(it => it.row == answer.row and it.kind != :stays) { return false }
     fates = List.filled(answer.credited, Fate.credited)
       + List.filled(answer.refused, Fate.refused)
       + List.filled(answer.back, Fate.back)
@@ -240,12 +240,12 @@ fn agree_on_notes(request: Request, sent: Return, date: Date) {
     }
 }
 
-// Each pack's invoice, bin and credit are the same in both.
+// Each pack's invoice, kind and credit are the same in both.
 fn agree(portions: [Portion], decisions: [Decision]) {
   actual = portions.flat_map(
-    it => List.filled(it.packs, (it.source?.delivery.invoice, it.bin(), it.credit() / it.packs))
+    it => List.filled(it.packs, (it.source?.delivery.invoice, it.kind(), it.credit() / it.packs))
   )
-  expect actual == decisions.map(it => (it.matched?.invoice, it.bin, it.credit))
+  expect actual == decisions.map(it => (it.matched?.invoice, it.kind, it.credit))
   expect total_credit(portions) == decisions.sum(it => it.credit)
 }
 

@@ -57,7 +57,7 @@ pub fn Note.check(self, earlier: [Note], portions: [Portion]) {
   all_notes = earlier + [self]
   for answer in @answers {
     row = answer.row
-    if row >= portions.size or portions[row].bin() == :stays { fail Refusal.not_sent(row) }
+    if row >= portions.size or portions[row].kind() == :stays { fail Refusal.not_sent(row) }
     if packs_answered(all_notes, row) > portions[row].packs { fail Refusal.too_many(row) }
   }
 }

@@ -18,7 +18,7 @@ fn matched(grade: Grade, packs: Int, product: Product = :amoxicillin) -> Portion
 
 fn layout(portions: [Portion], uses_fewer_boxes: Bool = false) -> List<Text> {
   pack(portions, uses_fewer_boxes).map(carton => {
-    kinds = carton.bins.map(it => it.name).join("+")
+    kinds = carton.kinds.map(it => it.name).join("+")
     "{kinds} {carton.items.map(it => "{it.packs}").join("+")}"
   })
 }
@@ -66,11 +66,11 @@ test "a joined carton takes the place of the earlier of the two" {
 test "resalable stock is never joined to anything, however much room there is" {
   unfit = matched(each(Grade.recalled, Grade.unsealed, Grade.expired, Grade.badly_stored), 1)
   portions = [matched(:resalable, 1), matched(:resalable, 1, product: :insulin), unfit]
-  expect fewer(portions) == ["restock 1", "cold 1", "{unfit.bin().name} 1"]
+  expect fewer(portions) == ["restock 1", "cold 1", "{unfit.kind().name} 1"]
 }
 
 fn agree_with_the_model(portions: [Portion]) {
-  packs = portions.flat_map(it => List.filled(it.packs, it.bin()))
+  packs = portions.flat_map(it => List.filled(it.packs, it.kind()))
   for uses_fewer_boxes in [false, true] {
     expect box_model.kinds_in(pack(portions, uses_fewer_boxes))
       == box_model.boxes(packs, uses_fewer_boxes)

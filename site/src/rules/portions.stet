@@ -10,13 +10,13 @@ pub data Source { delivery: Delivery, percent: Percent }
 // Those of a line's packs that were matched to one delivery, or to none.
 pub data Portion { line: Line, grade: Grade, packs: Size, source: Source? }
 
-// `stays` is for usable packs that the wholesaler won't take back.
-pub type Bin = restock | cold | recall | disposal | stays
+// Where packs go. `stays` is for usable packs that the wholesaler won't take back.
+pub type Kind = restock | cold | recall | disposal | stays
 
-pub fn Bin.is_for_resale(self) -> Bool { self is :restock | :cold }
+pub fn Kind.is_for_resale(self) -> Bool { self is :restock | :cold }
 
 // Packs that mustn't be dispensed leave the pharmacy even if no delivery accounts for them.
-table bin_for(grade: Grade, is_matched: Bool, climate: Climate) -> Bin {
+table kind_for(grade: Grade, is_matched: Bool, climate: Climate) -> Kind {
   :recalled                              | _    | _       => :recall
   :unsealed or :expired or :badly_stored | _    | _       => :disposal
   :resalable                             | true | :room   => :restock
@@ -24,10 +24,10 @@ table bin_for(grade: Grade, is_matched: Bool, climate: Climate) -> Bin {
   :resalable or :short_dated             | _    | _       => :stays
 }
 
-pub fn Portion.bin(self) -> Bin {
-  claim result == published.bin(self)
+pub fn Portion.kind(self) -> Kind {
+  claim result == published.kind(self)
 
-  bin_for(@grade, @source is not none, @line.goods.batch.product.climate)
+  kind_for(@grade, @source is not none, @line.goods.batch.product.climate)
 }
 
 // It's rounded for each pack, so that the total doesn't depend on how packs are split into lines.

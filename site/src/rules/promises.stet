@@ -47,7 +47,7 @@ pub spec fn is_justified(
 }
 
 pub spec fn is_sent(portions: [Portion], row: Int) -> Bool {
-  portions.get(row) is some(portion) and published.bin(portion) != :stays
+  portions.get(row) is some(portion) and published.kind(portion) != :stays
 }
 
 // How many of a row's packs the notes say were credited, refused or back.

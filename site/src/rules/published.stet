@@ -5,7 +5,7 @@ import ./batches { Recall }
 import ./goods { Delivery, Goods }
 import ./notes { Answer }
 import ./policy { Grade }
-import ./portions { Bin, Portion }
+import ./portions { Kind, Portion }
 import ./products { Product, Quantity }
 import ./promises { answered }
 import ./requests { Request }
@@ -75,7 +75,7 @@ pub spec fn credit(portion: Portion) -> Int {
   portion.packs * (hundredths / 100 + if hundredths % 100 >= 50 { 1 } else { 0 })
 }
 
-pub spec fn bin(portion: Portion) -> Bin {
+pub spec fn kind(portion: Portion) -> Kind {
   match portion.grade {
     :recalled => :recall
     :unsealed | :expired | :badly_stored => :disposal
@@ -88,12 +88,12 @@ pub spec fn bin(portion: Portion) -> Bin {
   }
 }
 
-pub spec fn box_size(kind: Bin) -> Int {
+pub spec fn box_size(kind: Kind) -> Int {
   if kind == :cold { 16 } else { 48 }
 }
 
 // Cold boxes are never joined, and resalable stock never goes in with any other kind.
-pub spec fn may_be_joined(one: Bin, other: Bin) -> Bool {
+pub spec fn may_be_joined(one: Kind, other: Kind) -> Bool {
   one != :cold and other != :cold and (one == :restock) == (other == :restock)
 }
 

@@ -30,12 +30,12 @@ pub proof fn boxes_are_as_filed(was: Request, now: Request) {
   claim if was.cartons() returns before and now.cartons() returns after { before == after }
 }
 
-// The positions of the portions that a note can answer for, in the statement's order.
+// The rows that a note can answer for, in the statement's order.
 pub fn Request.sent_rows(self) -> List<Size> {
   claim every row: Size { result.has(row) == is_sent(@portions, row) }
 
   rows: List<Size> = List.filled_by(@portions.size, row => row)
-  rows.filter(row => @portions[row].bin() != :stays).sorted_by(row => Int(@portions[row].bin()))
+  rows.filter(row => @portions[row].kind() != :stays).sorted_by(row => Int(@portions[row].kind()))
 }
 
 // Its portions, less the packs that are back with the pharmacy.

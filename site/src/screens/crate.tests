@@ -15,7 +15,7 @@ test "cases are turned into packs, and split over two deliveries at their own pr
 
   // Of the older delivery's 36 packs, 28 have already gone back.
   expect tab.texts(css(".why b")) == ["24 packs.", "8 packs.", "3 packs."]
-  expect tab.texts(css(".portion .bin-tag")) == ["Restock", "Restock", "Stays with you"]
+  expect tab.texts(css(".portion .kind-tag")) == ["Restock", "Restock", "Stays with you"]
   expect tab.texts(css(".why small")) == [
     "INV-78361, held 3 days · 24 × $4.20 paid",
     "INV-77997, held 31 days · 8 × $3.26 (85% of $3.84 paid)",
@@ -28,7 +28,7 @@ test "a fridge product is restocked inside its window, and stays once that has c
   for batch in ["INS-3306", "INS-3291"] { add_packs(tab, batch, 2, history: "Fridge, 2–8 °C") }
 
   // The newest line comes first.
-  expect tab.texts(css(".portion :is(.bin-tag, .why > span, .credit)")) == [
+  expect tab.texts(css(".portion :is(.kind-tag, .why > span, .credit)")) == [
     "Stays with you",
     "2 packs. The 5-day return window has closed.",
     "$0.00",

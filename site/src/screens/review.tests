@@ -13,10 +13,10 @@ test "the sample crate goes in four boxes" {
     "Box 3 of 4 · 10 packs",
     "Box 4 of 4 · 14 packs",
   ]
-  expect tab.texts(css(".box.bin-restock .batch")) == ["AMX-2417", "APX-1188"]
-  expect tab.texts(css(".box.bin-cold .batch")) == ["INS-3306"]
-  expect tab.texts(css(".box.bin-recall .batch")) == ["LOS-4415"]
-  expect tab.texts(css(".box.bin-disposal .batch")) == ["MET-6348", "SER-5120", "LAT-0712"]
+  expect tab.texts(css(".box.kind-restock .batch")) == ["AMX-2417", "APX-1188"]
+  expect tab.texts(css(".box.kind-cold .batch")) == ["INS-3306"]
+  expect tab.texts(css(".box.kind-recall .batch")) == ["LOS-4415"]
+  expect tab.texts(css(".box.kind-disposal .batch")) == ["MET-6348", "SER-5120", "LAT-0712"]
   expect tab.texts(css(".count")) == ["30 ×", "3 ×", "5 ×", "10 ×", "7 ×", "3 ×", "4 ×"]
 }
 

@@ -1,5 +1,5 @@
-.recall { border-inline-start: 4px solid var(--bin) }
-.recall h2 { display: flex; align-items: center; gap: 0.4rem; color: var(--bin) }
+.recall { border-inline-start: 4px solid var(--kind) }
+.recall h2 { display: flex; align-items: center; gap: 0.4rem; color: var(--kind) }
 
 .destinations {
   display: grid;
@@ -9,7 +9,7 @@
   list-style: none;
 }
 .picture { width: 7.5rem }
-h3 { margin: 0.5rem 0 0; color: var(--bin) }
+h3 { margin: 0.5rem 0 0; color: var(--kind) }
 li { margin: 0 }
 li p { margin: 0.25rem 0 }
 

@@ -2,13 +2,13 @@
 import icons { Icon }
 import router
 import ../layout { Layout }
-import ../parts/bins
 import ../parts/carton_picture { CartonPicture }
 import ../parts/entry_form
+import ../parts/kinds
 import ../rules/batches { Batch, Recall }
 import ../rules/packing
 import ../rules/policy
-import ../rules/portions { Bin }
+import ../rules/portions { Kind }
 import ../state
 import ../words
 
@@ -28,13 +28,13 @@ view Terms() at "/terms" in Layout {
   <section>
     <h2>"Where packs go"</h2>
     <ul class="destinations">
-      for bin in Bin.all {
-        <li class="bin-{bin.name}">
-          <div class="picture"><CartonPicture bin={bin} packs={10}/></div>
-          <h3>{bins.title(bin)}</h3>
-          <p>{terms_of(bin)}</p>
-          if bin != :stays {
-            <small class="muted">"Up to {packing.capacity(bin)} packs to a box."</small>
+      for kind in Kind.all {
+        <li class="kind-{kind.name}">
+          <div class="picture"><CartonPicture kind={kind} packs={10}/></div>
+          <h3>{kinds.title(kind)}</h3>
+          <p>{terms_of(kind)}</p>
+          if kind != :stays {
+            <small class="muted">"Up to {packing.capacity(kind)} packs to a box."</small>
           }
         </li>
       }
@@ -54,7 +54,7 @@ view RecallNotice(recall: Recall) {
   first = Batch { product: recall.product, serial: recall.first }
   last = Batch { ..first, serial: recall.last }
 
-  <article class="card stack recall bin-recall">
+  <article class="card stack recall kind-recall">
     <hgroup>
       <h2><Icon name={icons.octagon_alert}/>"{recall.notice}: {recall.product.title}"</h2>
       <p class="range">"Batches {first.label()} to {last.label()}. {recall.reason}"</p>
@@ -86,8 +86,8 @@ fn start_return(batch: Batch) {
   router.push("/")
 }
 
-fn terms_of(bin: Bin) -> Text {
-  match bin {
+fn terms_of(kind: Kind) -> Text {
+  match kind {
     :restock => "Sealed, kept at {words.climate(:room)}, with {policy.months_needed} months or more to expiry. "
       + "Full credit for {policy.full_credit_days} days after delivery, "
       + "then {policy.late_percent}% up to day {policy.late_credit_days}."

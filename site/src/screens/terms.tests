@@ -24,7 +24,7 @@ test "a recalled batch can be returned from its notice, without losing a half-fi
   tab.click("Opened")
   tab.click("No record")
   tab.click("Add to crate")
-  expect tab.texts(css(".portion .bin-tag")) == ["Recall"]
+  expect tab.texts(css(".portion .kind-tag")) == ["Recall"]
     and tab.texts(css(".total")) == ["$23.40"]
   expect tab.value("Full cases") == "9"
 }

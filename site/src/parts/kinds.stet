@@ -1,8 +1,8 @@
-// How each destination is named and drawn. Its color comes from its class in style.css.
+// How each kind is named and drawn. Its color comes from its class in style.css.
 import icons { Icon }
-import ../rules/portions { Bin }
+import ../rules/portions { Kind }
 
-pub table title(bin: Bin) -> Str {
+pub table title(kind: Kind) -> Str {
   :restock  => "Restock"
   :cold     => "Cold restock"
   :recall   => "Recall"
@@ -10,7 +10,7 @@ pub table title(bin: Bin) -> Str {
   :stays    => "Stays with you"
 }
 
-pub table handling(bin: Bin) -> Str {
+pub table handling(kind: Kind) -> Str {
   :restock  => "Sealed, resalable stock only."
   :cold     => "Keep at 2–8 °C. Don't freeze."
   :recall   => "Quarantine. Not for sale or use."
@@ -18,8 +18,8 @@ pub table handling(bin: Bin) -> Str {
   :stays    => "Don't send these."
 }
 
-pub view BinIcon(bin: Bin) {
-  match bin {
+pub view KindIcon(kind: Kind) {
+  match kind {
     :restock => <Icon name={icons.package_check}/>
     :cold => <Icon name={icons.snowflake}/>
     :recall => <Icon name={icons.octagon_alert}/>
@@ -28,6 +28,6 @@ pub view BinIcon(bin: Bin) {
   }
 }
 
-pub view BinTag(bin: Bin) {
-  <span class="bin-tag bin-{bin.name}"><BinIcon bin={bin}/>{title(bin)}</span>
+pub view KindTag(kind: Kind) {
+  <span class="kind-tag kind-{kind.name}"><KindIcon kind={kind}/>{title(kind)}</span>
 }
