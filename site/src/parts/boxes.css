@@ -53,19 +53,24 @@ h4 {
 .runs-on { margin: 0 0.85rem 0.5rem; font-size: 0.8rem; font-weight: 700 }
 .further h4 { padding-bottom: 0.5rem }
 
-/* On a screen, a label lists all of its lines. */
+/* A line that runs on is drawn twice. A screen shows the label's copy, and paper the further card's. */
 @media screen {
   .runs-on, .further { display: none }
+}
+
+@media print {
+  .contents .screen-only { display: none }
 }
 
 /* A label has to read well from a black-and-white printer that leaves out backgrounds. */
 @media print {
   .boxes { grid-template-columns: 1fr 1fr; break-after: page }
   .box, .further { display: block; break-inside: avoid }
-  .picture, .contents .printed-further { display: none }
+  .picture { display: none }
   h3 { border-bottom: 4px solid; background: none; color: var(--kind); font-size: 1.6rem }
 }
 
+/* A full label is as tall as a sideways sheet, and this lets it fit there below the page's heading. */
 @media print and (orientation: landscape) {
   .label { zoom: 0.75 }
 }

@@ -1,112 +1,111 @@
-// A card for each box, which lists what goes in it.
+// A card for each box, which lists what goes in it. On paper, the card is the box's label, and a
+// long list runs on to further cards.
+//
+// The page may be printed at any moment, so a line that runs on is drawn twice: on the label, for
+// the screen, and on a further card, for paper. boxes.css hides whichever copy isn't wanted.
 import ./barcode { Barcode }
 import ./carton_picture { CartonPicture }
 import ./kinds { KindIcon }
 import ../demo
+import ../listings { Listing }
 import ../rules/expiry
 import ../rules/goods { Line }
 import ../rules/packing { Carton }
 import ../rules/portions { Kind }
 import ../words
 
-// A card is never split between sheets, so it prints only the lines that are sure to fit on one.
-// The rest go on further cards.
-const lines_on_label = 6
-const lines_on_joined_label = 4
-const lines_on_further_card = 8
-
-// Once the return has a `number`, each card is a label to print.
+// Once the return has a `number`, each label has its address and barcode.
 pub view Boxes(cartons: [Carton], number: Int? = none) {
   <ol class="boxes">
     for i, carton in cartons key i {
-      first = carton.kinds[0]
-      is_joined = carton.kinds.size > 1
       place = "Box {i + 1} of {cartons.size}"
-      printed = lines_printed_for_each_kind(carton)
-      <li class="box kind-{first.name}">
-        <div class="picture">
-          <CartonPicture kind={first} packs={carton.packs} kinds={kind_of_each_pack(carton)}/>
-        </div>
-        <div class="label">
-          <h3><KindIcon kind={first}/>{carton.kinds.map(kind => kinds.title(kind)).join(" + ")}</h3>
-          <p class="place">"{place} · {words.packs(carton.packs)}"</p>
-          for kind in carton.kinds {
-            <div class="kind kind-{kind.name}">
-              if is_joined { <h4><KindIcon kind={kind}/>{kinds.title(kind)}</h4> }
-              <p class="handling">{kinds.handling(kind)}</p>
-              <Contents lines={lines_of(carton, kind)} printed={printed}/>
-            </div>
-          }
-          if number is some(finished) {
-            <p class="route">"From {demo.pharmacy}"<br/>"To " <b>"{demo.wholesaler} Returns"</b></p>
-            <Barcode text="R-{finished}-{i + 1}"/>
-          }
-        </div>
+      listed = listings.of(carton)
+      <li class="box kind-{carton.kinds[0].name}">
+        <Picture carton={carton}/>
+        <Label
+          place="{place} · {words.packs(carton.packs)}"
+          listed={listed}
+          barcode={number.map(it => "R-{it}-{i + 1}")}
+        />
       </li>
-      for kind in carton.kinds {
-        lines = lines_of(carton, kind)
-        for from in printed..lines.size by lines_on_further_card {
-          <FurtherCard
-            name={if number is some(finished) { "R-{finished} · {place}" } else { place }}
-            kind={kind}
-            lines={lines[from..min(from + lines_on_further_card, lines.size)]}
-          />
-        }
+      for listing in listed {
+        <FurtherCards box={number.map(it => "R-{it} · {place}") else place} listing={listing}/>
       }
     }
   </ol>
 }
 
-view FurtherCard(name: Str, kind: Kind, lines: [(Line, Int)]) {
-  <li class="further kind-{kind.name}">
-    <div class="label">
-      <p class="continued">"{name}, continued"</p>
-      <h4><KindIcon kind={kind}/>{kinds.title(kind)}</h4>
-      <Contents lines={lines} printed={lines.size}/>
+view Picture(carton: Carton) {
+  of_each_pack = carton.items.flat_map(item => List.filled(item.packs, item.portion.kind()))
+
+  <div class="picture">
+    <CartonPicture kind={carton.kinds[0]} packs={carton.packs} kinds={of_each_pack}/>
+  </div>
+}
+
+view Label(place: Str, listed: [Listing], barcode: Text?) {
+  <div class="label">
+    <h3><KindIcon kind={listed[0].kind}/>{listed.map(it => kinds.title(it.kind)).join(" + ")}</h3>
+    <p class="place">{place}</p>
+    for listing in listed {
+      <KindOnLabel listing={listing} has_heading={listed.size > 1}/>
+    }
+    if barcode is some(text) {
+      <p class="route">"From {demo.pharmacy}"<br/>"To " <b>"{demo.wholesaler} Returns"</b></p>
+      <Barcode text={text}/>
+    }
+  </div>
+}
+
+view KindOnLabel(listing: Listing, has_heading: Bool) {
+  more = listing.run_on().size
+
+  <div class="kind kind-{listing.kind.name}">
+    if has_heading { <Heading kind={listing.kind}/> }
+    <p class="handling">{kinds.handling(listing.kind)}</p>
+    <ul class="contents">
+      for at, (line, packs) in listing.lines key line.id {
+        <ListedLine line={line} packs={packs} is_screen_only={at >= listing.on_label}/>
+      }
+    </ul>
+    if more > 0 {
+      <p class="runs-on">
+        "And {more.with_noun("more line", "more lines")}, listed after this label."
+      </p>
+    }
+  </div>
+}
+
+view FurtherCards(box: Str, listing: Listing) {
+  for i, lines in listing.further_cards() key i {
+    <li class="further kind-{listing.kind.name}">
+      <div class="label">
+        <p class="continued">"{box}, continued"</p>
+        <Heading kind={listing.kind}/>
+        <ul class="contents">
+          for (line, packs) in lines key line.id { <ListedLine line={line} packs={packs}/> }
+        </ul>
+      </div>
+    </li>
+  }
+}
+
+view Heading(kind: Kind) {
+  <h4><KindIcon kind={kind}/>{kinds.title(kind)}</h4>
+}
+
+// It gives the packs' condition, since packs of one batch may belong in different boxes.
+view ListedLine(line: Line, packs: Int, is_screen_only: Bool = false) {
+  goods = line.goods
+
+  <li class.screen-only={is_screen_only}>
+    <b class="count">"{packs} ×"</b>
+    <div class="two-lines">
+      {goods.batch.product.title}
+      <small>
+        <span class="batch">{goods.batch.label()}</span> " · Exp. {expiry.label(goods.expiry)}"
+      </small>
+      <small>"{goods.seal.label} · {goods.history.label}"</small>
     </div>
   </li>
-}
-
-// Each entry gives its condition, since packs of one batch may belong in different boxes.
-view Contents(lines: [(Line, Int)], printed: Int) {
-  <ul class="contents">
-    for at, (line, packs) in lines key line.id {
-      goods = line.goods
-      <li class.printed-further={at >= printed}>
-        <b class="count">"{packs} ×"</b>
-        <div class="two-lines">
-          {goods.batch.product.title}
-          <small>
-            <span class="batch">{goods.batch.label()}</span> " · Exp. {expiry.label(goods.expiry)}"
-          </small>
-          <small>"{goods.seal.label} · {goods.history.label}"</small>
-        </div>
-      </li>
-    }
-  </ul>
-  if lines.size > printed {
-    <p class="runs-on">
-      "And {(lines.size - printed).with_noun("more line", "more lines")}, listed after this label."
-    </p>
-  }
-}
-
-fn lines_printed_for_each_kind(carton: Carton) -> Int {
-  if carton.kinds.size == 1 { return lines_on_label }
-  all_fit = carton.kinds.sum(kind => lines_of(carton, kind).size) <= lines_on_joined_label
-  if all_fit { lines_on_joined_label } else { lines_on_joined_label / carton.kinds.size }
-}
-
-// Whoever packs a box can't tell which delivery a pack came from, so those are added together.
-fn lines_of(carton: Carton, kind: Kind) -> List<(Line, Int)> {
-  var counts = Map<Line, Int>()
-  for item in carton.items {
-    if item.portion.kind() == kind { counts.get_or_insert(item.portion.line, 0) += item.packs }
-  }
-
-  counts.map((line, packs) => (line, packs))
-}
-
-fn kind_of_each_pack(carton: Carton) -> List<Kind> {
-  carton.items.flat_map(item => List.filled(item.packs, item.portion.kind()))
 }
