@@ -1,7 +1,40 @@
-import test_tabs { css, open_tab }
+import test_tabs { css, open_tab, wait }
 import ./screens/steps { begin_note, field, open_sample, pick_batch }
 
 with test_tabs
+
+test "the example in README.md runs as shown, whichever day the page is first opened" {
+  set_time_limit(120s)
+
+  // Those are March 1, August 31, December 31 and a leap day.
+  wait(24h * each(0, 183, 305, 365))
+  tab = open_sample()
+  expect tab.count(css(".line")) == 8 and tab.texts(css(".total")) == ["$524.09"]
+  expect tab.texts(css(".line:last-child .why small")) == [
+    "INV-78361, held 3 days · 24 × $4.20 paid",
+    "INV-77997, held 31 days · 6 × $3.26 (85% of $3.84 paid)",
+  ]
+  tab.click("Review 4 boxes")
+  expect tab.is_visible("62 packs to send in 4 boxes, and 8 packs to keep.")
+  expect tab.texts(css(".box h3")) == ["Restock", "Cold restock", "Recall", "Disposal"]
+  steps.finish_from_review(tab)
+  expect tab.is_visible("Return R-1043") and tab.is_visible("Print labels and credit")
+  expect tab.texts(css(".return-status")) == ["Awaiting"]
+
+  begin_note(tab, "CN-1")
+  tab.click("Credit the rest in full")
+  expect tab.value(field(1, "amount")) == "100.80"
+  tab.type(field(1, "amount"), "90.80")
+  tab.click("Record note")
+  expect tab.texts(css(".return-status")) == ["Short"]
+  expect steps.totals(tab) == "$524.09 $514.09 $0.00 $0.00 $0.00 $10.00 $0.00"
+
+  begin_note(tab, "CN-2")
+  tab.type(field(1, "amount"), "10.00")
+  tab.click("Record note")
+  expect tab.texts(css(".return-status")) == ["Settled"]
+  expect steps.totals(tab) == "$524.09 $524.09 $0.00 $0.00 $0.00 $0.00 $0.00"
+}
 
 test "every screen fits a phone" {
   tab = open_sample()
